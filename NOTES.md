@@ -1,0 +1,15 @@
+# Notes
+
+## Open questions
+- **What density applies where regions overlap?** SPEC.md doesn't say. A zero always wins, since it promises that such a region holds no points. Otherwise the region that's listed last wins.
+- **May two points share a cell?** Yes. Binomial draws place each point independently, so each has a number that tells it from the others.
+- **Does a removal renumber the other points?** No, since a game would save those numbers.
+
+## Rules that must always hold
+1. There are exactly as many points as I asked for, less those that I removed, and all are on the grid.
+2. The same seed and settings give me the same answers, whatever I asked before.
+3. The counts of disjoint boxes add up exactly to the count of their union.
+4. A box's listing has each of its points once, and is as long as its count.
+5. A region of zero density holds no points.
+6. A point that I removed is in no answer, and no other point moves or changes its number.
+7. No point is nearer than the ones that I'm told are nearest.
