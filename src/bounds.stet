@@ -1,0 +1,28 @@
+// Boxes of cells on a grid with `n` axes.
+
+// The cells from `low` up to `high` on each axis, including `low` and not `high`, so boxes that
+// touch share no cell. It's empty unless `low` is less than `high` on every axis.
+pub data Bounds<n> { low: [Int; n], high: [Int; n] }
+
+pub fn Bounds.is_empty(self) -> Bool { n.any_below(axis => @low[axis] >= @high[axis]) }
+
+pub fn Bounds.has(self, position: [Int; n]) -> Bool {
+  n.all_below(axis => @low[axis] <= position[axis] < @high[axis])
+}
+
+// Returns the cells whose coordinate on this axis is less than `at`, and then the rest.
+pub fn Bounds.cut(self, axis: Int, at: Int) -> (Bounds<n>, Bounds<n>) {
+  require 0 <= axis < n, @low[axis] <= at <= @high[axis]
+
+  var lower = self, upper = self
+  lower.high[axis] = at
+  upper.low[axis] = at
+  (lower, upper)
+}
+
+// Returns the number of cells along an axis, which may be too many for an Int.
+pub fn Bounds.width(self, axis: Int) -> u64 {
+  require 0 <= axis < n, @low[axis] <= @high[axis]
+
+  u64(i128(@high[axis]) - @low[axis])
+}

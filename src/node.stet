@@ -1,0 +1,95 @@
+// The tree that divides the points among smaller and smaller boxes. It's never stored, since each
+// node can work out its own halves.
+//
+// Every point's position follows from the rules here, so a change to them moves every scatter.
+
+import ./binomial
+import ./bounds { Bounds }
+import ./dice { Dice }
+
+// A node with this few points places them directly, which is as random as halving it further, and
+// much faster.
+const max_placed = 16
+
+// A box with `count` points in it, which are numbered from `first`.
+pub type Node<n> {
+  pub readonly bounds: Bounds<n>,
+  pub readonly first: Int,
+  pub readonly count: Int,
+  dice: Dice,
+  next_axis: Int,
+}
+
+pub data Halves<n> { lower: Node<n>, upper: Node<n> }
+
+// Returns a node whose points are each as likely to be in one of its cells as in another.
+pub fn Node.even(bounds: Bounds<n>, first: Int, count: Int, dice: Dice) -> Node<n> {
+  Node { bounds, first, count, dice, next_axis: 0 }
+}
+
+// Returns the number after that of its last point.
+pub fn Node.end(self) -> Int { @first + @count }
+
+// Divides the node's points between two halves of its box. Returns none for a leaf, which has a few
+// points, or any number in a single cell.
+pub fn Node.halves(self) -> Halves<n>? {
+  // On a line, halving down to single points is what puts their numbers in order of position.
+  if @count <= (if n == 1 { 1 } else { max_placed }) { return none }
+
+  axis = try @axis_to_cut()
+  width = @bounds.width(axis)
+  (lower, upper) = @bounds.cut(axis, @bounds.low[axis] + Int(width / 2))
+  lower_count = binomial.draw(@dice.fork(0), @count, F64(width / 2) / F64(width))
+  next_axis = axis + 1
+  Halves {
+    lower: Node {
+      bounds: lower,
+      first: @first,
+      count: lower_count,
+      dice: @dice.fork(1),
+      next_axis,
+    },
+    upper: Node {
+      bounds: upper,
+      first: @first + lower_count,
+      count: @count - lower_count,
+      dice: @dice.fork(2),
+      next_axis,
+    },
+  }
+}
+
+// The axes take turns. Always cutting the longest would let a box's edge run through every leaf of
+// a long, thin grid.
+fn Node.axis_to_cut(self) -> Int? {
+  for turn in 0..n {
+    axis = (@next_axis + turn) % n
+    if @bounds.width(axis) > 1 { return axis }
+  }
+
+  none
+}
+
+// Returns the position of one of a leaf's points.
+pub fn Node.place(self, number: Int) -> [Int; n] {
+  require @first <= number < @end()
+
+  var dice = @dice.fork(number - @first), position = @bounds.low
+  for axis in 0..n {
+    position[axis] = dice.between(@bounds.low[axis], @bounds.high[axis])
+  }
+
+  position
+}
+
+// Returns the position of one of the node's points, by descending to its leaf.
+pub fn Node.locate(self, number: Int) -> [Int; n] {
+  require @first <= number < @end()
+
+  halves = @halves() else return @place(number)
+  if number < halves.lower.end() {
+    halves.lower.locate(number)
+  } else {
+    halves.upper.locate(number)
+  }
+}
