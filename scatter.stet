@@ -3,6 +3,7 @@
 pub module
 
 import ./src/bounds
+import ./src/counting
 import ./src/dice { Dice }
 import ./src/node { Node }
 
@@ -34,3 +35,6 @@ pub fn Scatter.total(self) -> Int { @root.count }
 pub fn Scatter.position(self, number: Int) -> [Int; n]? {
   if 0 <= number < @total() { @root.locate(number) } else { none }
 }
+
+// Returns how many points are in a box, which may reach beyond the grid.
+pub fn Scatter.count(self, box: Bounds<n>) -> Int { counting.count(@root, box) }

@@ -10,6 +10,16 @@ pub fn Bounds.has(self, position: [Int; n]) -> Bool {
   n.all_below(axis => @low[axis] <= position[axis] < @high[axis])
 }
 
+// Whether the two share a cell.
+pub fn Bounds.overlaps(self, other: Bounds<n>) -> Bool {
+  n.all_below(axis => max(@low[axis], other.low[axis]) < min(@high[axis], other.high[axis]))
+}
+
+// Whether none of the other box's edges is outside this one's.
+pub fn Bounds.covers(self, other: Bounds<n>) -> Bool {
+  n.all_below(axis => @low[axis] <= other.low[axis] and other.high[axis] <= @high[axis])
+}
+
 // Returns the cells whose coordinate on this axis is less than `at`, and then the rest.
 pub fn Bounds.cut(self, axis: Int, at: Int) -> (Bounds<n>, Bounds<n>) {
   require 0 <= axis < n, @low[axis] <= at <= @high[axis]

@@ -1,0 +1,43 @@
+// Small worlds for generated tests, and plain answers to compare with. Those come from asking for
+// every point's position, and share no code with the package's searches.
+
+import scatter { Bounds, Scatter }
+
+// With so few coordinates, boxes often overlap, and points often share a cell or tie.
+pub type Coordinate = Int where -12 <= it <= 12
+pub type Total = Int where 0 <= it <= 400
+pub data Corners<n> { one: [Coordinate; n], other: [Coordinate; n] }
+pub data World<n> { seed: Int, grid: Corners<n>, total: Total }
+
+// Returns the box that has both corners in it.
+pub fn Corners.box(self) -> Bounds<n> {
+  var box = Bounds { low: [0; n], high: [0; n] }
+  for axis in 0..n {
+    box.low[axis] = min(@one[axis], @other[axis])
+    box.high[axis] = max(@one[axis], @other[axis]) + 1
+  }
+
+  box
+}
+
+pub fn World.scatter(self) -> Scatter<n> { Scatter.new(@seed, @grid.box(), @total) }
+
+pub fn is_inside<n>(position: [Int; n], box: Bounds<n>) -> Bool {
+  for axis in 0..n {
+    if position[axis] < box.low[axis] or position[axis] >= box.high[axis] { return false }
+  }
+
+  true
+}
+
+// Returns the number and position of each point in a box, in order of number.
+pub fn points_in<n>(points: Scatter<n>, box: Bounds<n>) -> List<(Int, [Int; n])> {
+  var found = List<(Int, [Int; n])>()
+  for number in 0..points.total() {
+    if points.position(number) is some(position) and is_inside(position, box) {
+      found.push((number, position))
+    }
+  }
+
+  found
+}
