@@ -18,14 +18,19 @@ fn cube<n>(low: Int, width: Int) -> Bounds<n> { Bounds { low: [low; n], high: [l
 
 // Returns the width of a cube that holds about this many points.
 fn width_holding(points: F64, axes: Int) -> Int {
-  (F64(side) * (points / F64(trillion)).pow(1.0 / F64(axes))).to_int() else panic("it's on the grid")
+  (F64(side) * (points / F64(trillion)).pow(1.0 / F64(axes))).to_int()
+    else panic("it's on the grid")
 }
 
 fn time_queries<n>(points: Scatter<n>) {
   time("position", 100_000, run => (points.position(run * 9_999_991) else [0; n])[0])
   for (name, held, runs) in [("a thousand", 1e3, 1000), ("a billion", 1e9, 3), ("half", 5e11, 1)] {
     width = width_holding(held, n)
-    time("count a box of {name}", runs, run => points.count(cube<n>(side / 7 + run * 999_999_937, width)))
+    time(
+      "count a box of {name}",
+      runs,
+      run => points.count(cube<n>(side / 7 + run * 999_999_937, width)),
+    )
   }
 }
 

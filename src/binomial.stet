@@ -13,11 +13,12 @@ const min_rejection_mean = 10.0
 
 // Returns how many of the trials succeed, if each has this chance. For a chance of more than a
 // half, draw the failures, since a float near 1 can't say how unlikely they are.
-pub fn draw(take dice: Dice, trials: Int, chance: F64) -> Int {
+pub fn draw(source: Dice, trials: Int, chance: F64) -> Int {
   require trials >= 0, 0.0 <= chance <= 0.5
 
   claim 0 <= result <= trials
 
+  var dice = source
   if trials <= max_tossed { return by_tossing(edit dice, trials, chance) }
   if F64(trials) * chance < min_rejection_mean { return by_inversion(edit dice, trials, chance) }
   by_rejection(edit dice, trials, chance)

@@ -10,6 +10,6 @@ pub fn count<n>(node: Node<n>, box: Bounds<n>) -> Int {
 
   // An edge can't run through a single cell, so this leaf has only a few points.
   var found = 0
-  for number in node.first..node.end() { found += Int(box.has(node.place(number))) }
+  for number in node.first..node.end() { found += Int(node.places_in(number, box)) }
   found
 }

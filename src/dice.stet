@@ -28,18 +28,19 @@ pub fn Dice.word(edit self) -> u64 {
 // Returns a number that's more than 0 and less than 1.
 pub fn Dice.fraction(edit self) -> F64 { (F64(Int(@word() >> 12)) + 0.5) / F64(1 << 52) }
 
-// Returns a number from `low` to `high - 1`, each equally likely.
-pub fn Dice.between(edit self, low: Int, high: Int) -> Int {
+// Returns a number from `low` to `high - 1`, each equally likely. Each index gives an independent
+// one, and uses up the fork at that index.
+pub fn Dice.pick(self, index: Int, low: Int, high: Int) -> Int {
   require low < high
 
   // This is Lemire's method. Without its rejections, some cells of a very wide grid would be twice
   // as likely as others.
   width = u64(i128(high) - low)
-  var word = @word()
+  var spare = @fork(index), word = spare.state
   for _ in 1..max_tries {
     remainder = word *% width
     if remainder >= width or remainder >= (0 -% width) % width { break }
-    word = @word()
+    word = spare.word()
   }
 
   Int(i128(low) + word.mul_high(width))

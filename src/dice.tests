@@ -19,15 +19,15 @@ test "no two forks of neighboring seeds are the same" {
 test "a number is in the range that was asked for" (seed: Int, one: Int, other: Int) {
   var dice = Dice.new(seed)
   (low, high) = (min(one, other), max(one, other))
-  if low < high { expect low <= dice.between(low, high) < high }
+  if low < high { expect low <= dice.pick(0, low, high) < high }
   expect 0.0 < dice.fraction() < 1.0
 }
 
 // Without rejections, every third number in this range would come up twice as often.
 test "no number in a very wide range is favored" {
-  var dice = Dice.new(1), tallies = [0; 3]
-  for _ in 0..3000 {
-    tallies[dice.between(Int.min_value(), 1 << 62).floor_mod(3)] += 1
+  var tallies = [0; 3]
+  for index in 0..3000 {
+    tallies[Dice.new(1).pick(index, Int.min_value(), 1 << 62).floor_mod(3)] += 1
   }
 
   expect is_even(tallies)

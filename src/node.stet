@@ -74,12 +74,28 @@ fn Node.axis_to_cut(self) -> Int? {
 pub fn Node.place(self, number: Int) -> [Int; n] {
   require @first <= number < @end()
 
-  var dice = @dice.fork(number - @first), position = @bounds.low
+  var position = @bounds.low
+  for axis in 0..n { position[axis] = @coordinate(number, axis) }
+  position
+}
+
+// Whether one of a leaf's points is in a box. It's faster than `place`, since it only draws the
+// coordinates that could be outside.
+pub inline fn Node.places_in(self, number: Int, box: Bounds<n>) -> Bool {
+  var is_inside = true
   for axis in 0..n {
-    position[axis] = dice.between(@bounds.low[axis], @bounds.high[axis])
+    if box.low[axis] <= @bounds.low[axis] and @bounds.high[axis] <= box.high[axis] { continue }
+
+    // This has no branch, since the answer is hard to predict.
+    at = @coordinate(number, axis)
+    is_inside &= (box.low[axis] <= at) & (at < box.high[axis])
   }
 
-  position
+  is_inside
+}
+
+inline fn Node.coordinate(self, number: Int, axis: Int) -> Int {
+  @dice.pick(number *% n +% axis, @bounds.low[axis], @bounds.high[axis])
 }
 
 // Returns the position of one of the node's points, by descending to its leaf.
