@@ -6,6 +6,7 @@ import ./src/bounds
 import ./src/counting
 import ./src/dice { Dice }
 import ./src/node { Node }
+import ./src/removals
 
 // The cells from `low` up to `high` on each axis, including `low` and not `high`.
 pub type Bounds<n> = bounds.Bounds<n>
@@ -20,7 +21,13 @@ NoRoom is Shown {
 }
 
 // Points on a grid with `n` axes. They're numbered from 0, and several may share a cell.
-pub type Scatter<n> { pub readonly grid: Bounds<n>, root: Node<n> }
+pub type Scatter<n> {
+  pub readonly grid: Bounds<n>,
+  // The numbers of the points that have been removed, in ascending order. To save a scatter, keep
+  // these and the arguments of `new`.
+  pub readonly removed: List<Int> = [],
+  root: Node<n>,
+}
 
 // Defines `total` points, each of which falls on the grid independently of the others.
 pub fn Scatter.new(seed: Int, grid: Bounds<n>, total: Count) -> Scatter<n> fails NoRoom {
@@ -28,13 +35,30 @@ pub fn Scatter.new(seed: Int, grid: Bounds<n>, total: Count) -> Scatter<n> fails
   Scatter { grid, root: Node.even(grid, 0, total, Dice.new(seed)) }
 }
 
-// Returns how many points were defined.
+// Returns how many points were defined, including any that have been removed.
 pub fn Scatter.total(self) -> Int { @root.count }
 
-// Returns where a point is, or none if no point has that number.
+// Returns how many points are left.
+pub fn Scatter.remaining(self) -> Int { @total() - @removed.size }
+
+// Whether a point has this number, and hasn't been removed.
+pub fn Scatter.has(self, number: Int) -> Bool {
+  0 <= number < @total() and not removals.has(@removed, number)
+}
+
+// Returns where a point is, or none if it was removed or never existed.
 pub fn Scatter.position(self, number: Int) -> [Int; n]? {
-  if 0 <= number < @total() { @root.locate(number) } else { none }
+  if @has(number) { @root.locate(number) } else { none }
 }
 
 // Returns how many points are in a box, which may reach beyond the grid.
-pub fn Scatter.count(self, box: Bounds<n>) -> Int { counting.count(@root, box) }
+pub fn Scatter.count(self, box: Bounds<n>) -> Int { counting.count(@root, @removed, box) }
+
+// Leaves a point out of every later answer. The others keep their numbers and positions. Returns
+// false if it was removed already, or never existed.
+pub fn Scatter.remove(edit self, number: Int) -> Bool {
+  0 <= number < @total() and removals.add(edit @removed, number)
+}
+
+// Puts a point back where it was. Returns false if it wasn't removed.
+pub fn Scatter.restore(edit self, number: Int) -> Bool { removals.forget(edit @removed, number) }

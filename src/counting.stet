@@ -2,14 +2,20 @@
 
 import ./bounds { Bounds }
 import ./node { Node }
+import ./removals
 
-pub fn count<n>(node: Node<n>, box: Bounds<n>) -> Int {
+// `removed` has the numbers that were removed from this node, and no others.
+pub fn count<n>(node: Node<n>, removed: [Int], box: Bounds<n>) -> Int {
   if not box.overlaps(node.bounds) { return 0 }
-  if box.covers(node.bounds) { return node.count }
-  if node.halves() is some(halves) { return count(halves.lower, box) + count(halves.upper, box) }
+  if box.covers(node.bounds) { return node.count - removed.size }
+  if node.halves() is some(halves) {
+    middle = removals.rank(removed, halves.upper.first)
+    return count(halves.lower, removed[..middle], box) + count(halves.upper, removed[middle..], box)
+  }
 
   // An edge can't run through a single cell, so this leaf has only a few points.
   var found = 0
   for number in node.first..node.end() { found += Int(node.places_in(number, box)) }
+  for number in removed { found -= Int(node.places_in(number, box)) }
   found
 }

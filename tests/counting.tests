@@ -4,7 +4,8 @@ import ./statistics { is_even }
 
 fn counts_like_the_model<n>(world: World<n>, boxes: [Corners<n>]) -> Bool {
   points = world.scatter()
-  points.count(points.grid) == world.total
+  points.count(points.grid)
+      == world.total - Set.of(world.removed).count(number => number < world.total)
     and boxes.all(
       corners => points.count(corners.box()) == model.points_in(points, corners.box()).size
     )

@@ -7,7 +7,7 @@ import scatter { Bounds, Scatter }
 pub type Coordinate = Int where -12 <= it <= 12
 pub type Total = Int where 0 <= it <= 400
 pub data Corners<n> { one: [Coordinate; n], other: [Coordinate; n] }
-pub data World<n> { seed: Int, grid: Corners<n>, total: Total }
+pub data World<n> { seed: Int, grid: Corners<n>, total: Total, removed: List<Total> }
 
 // Returns the box that has both corners in it.
 pub fn Corners.box(self) -> Bounds<n> {
@@ -20,7 +20,11 @@ pub fn Corners.box(self) -> Bounds<n> {
   box
 }
 
-pub fn World.scatter(self) -> Scatter<n> { Scatter.new(@seed, @grid.box(), @total) }
+pub fn World.scatter(self) -> Scatter<n> {
+  var points = Scatter.new(@seed, @grid.box(), @total)
+  for number in @removed { _ = points.remove(number) }
+  points
+}
 
 pub fn is_inside<n>(position: [Int; n], box: Bounds<n>) -> Bool {
   for axis in 0..n {
