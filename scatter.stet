@@ -5,11 +5,18 @@ pub module
 import ./src/bounds
 import ./src/counting
 import ./src/dice { Dice }
+import ./src/listing
 import ./src/node { Node }
 import ./src/removals
 
 // The cells from `low` up to `high` on each axis, including `low` and not `high`.
 pub type Bounds<n> = bounds.Bounds<n>
+
+// A point's `number` and its `position`.
+pub type Point<n> = node.Point<n>
+
+// An iterator over points.
+pub type Listing<n> = listing.Listing<n>
 
 pub type Count = Int where it >= 0
 
@@ -53,6 +60,13 @@ pub fn Scatter.position(self, number: Int) -> [Int; n]? {
 
 // Returns how many points are in a box, which may reach beyond the grid.
 pub fn Scatter.count(self, box: Bounds<n>) -> Int { counting.count(@root, @removed, box) }
+
+// Goes through the points in a box, in order of number. It works them out as it goes, so the box
+// may hold any number of them. To resume a listing, pass the number after the last one that you
+// saw.
+pub fn Scatter.points(self, box: Bounds<n>, first: Int = 0) -> Listing<n> {
+  listing.start(@root, @removed, box, first)
+}
 
 // Leaves a point out of every later answer. The others keep their numbers and positions. Returns
 // false if it was removed already, or never existed.

@@ -20,6 +20,7 @@ pub type Node<n> {
   next_axis: Int,
 }
 
+pub data Point<n> { number: Int, position: [Int; n] }
 pub data Halves<n> { lower: Node<n>, upper: Node<n> }
 
 // Returns a node whose points are each as likely to be in one of its cells as in another.
@@ -70,16 +71,16 @@ fn Node.axis_to_cut(self) -> Int? {
   none
 }
 
-// Returns the position of one of a leaf's points.
-pub fn Node.place(self, number: Int) -> [Int; n] {
+// Returns one of a leaf's points.
+pub fn Node.point(self, number: Int) -> Point<n> {
   require @first <= number < @end()
 
   var position = @bounds.low
   for axis in 0..n { position[axis] = @coordinate(number, axis) }
-  position
+  Point { number, position }
 }
 
-// Whether one of a leaf's points is in a box. It's faster than `place`, since it only draws the
+// Whether one of a leaf's points is in a box. It's faster than `point`, since it only draws the
 // coordinates that could be outside.
 pub inline fn Node.places_in(self, number: Int, box: Bounds<n>) -> Bool {
   var is_inside = true
@@ -102,7 +103,7 @@ inline fn Node.coordinate(self, number: Int, axis: Int) -> Int {
 pub fn Node.locate(self, number: Int) -> [Int; n] {
   require @first <= number < @end()
 
-  halves = @halves() else return @place(number)
+  halves = @halves() else return @point(number).position
   if number < halves.lower.end() {
     halves.lower.locate(number)
   } else {

@@ -1,7 +1,7 @@
 // Small worlds for generated tests, and plain answers to compare with. Those come from asking for
 // every point's position, and share no code with the package's searches.
 
-import scatter { Bounds, Scatter }
+import scatter { Bounds, Point, Scatter }
 
 // With so few coordinates, boxes often overlap, and points often share a cell or tie.
 pub type Coordinate = Int where -12 <= it <= 12
@@ -34,12 +34,12 @@ pub fn is_inside<n>(position: [Int; n], box: Bounds<n>) -> Bool {
   true
 }
 
-// Returns the number and position of each point in a box, in order of number.
-pub fn points_in<n>(points: Scatter<n>, box: Bounds<n>) -> List<(Int, [Int; n])> {
-  var found = List<(Int, [Int; n])>()
+// Returns the points in a box, in order of number.
+pub fn points_in<n>(points: Scatter<n>, box: Bounds<n>) -> List<Point<n>> {
+  var found = List<Point<n>>()
   for number in 0..points.total() {
     if points.position(number) is some(position) and is_inside(position, box) {
-      found.push((number, position))
+      found.push(Point { number, position })
     }
   }
 
