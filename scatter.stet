@@ -5,6 +5,7 @@ pub module
 import ./src/bounds
 import ./src/counting
 import ./src/dice { Dice }
+import ./src/indexing
 import ./src/listing
 import ./src/node { Node }
 import ./src/removals
@@ -66,6 +67,16 @@ pub fn Scatter.count(self, box: Bounds<n>) -> Int { counting.count(@root, @remov
 // saw.
 pub fn Scatter.points(self, box: Bounds<n>, first: Int = 0) -> Listing<n> {
   listing.start(@root, @removed, box, first)
+}
+
+// Returns the point at this index of a box's listing, counting from 0, or none if there isn't one.
+// It takes about as long as `count` at most, however large the index is.
+pub fn Scatter.nth(self, box: Bounds<n>, index: Int) -> Point<n>? {
+  if index >= 0 and indexing.find(@root, @removed, box, index) is :found(point) {
+    point
+  } else {
+    none
+  }
 }
 
 // Leaves a point out of every later answer. The others keep their numbers and positions. Returns

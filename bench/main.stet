@@ -24,6 +24,7 @@ fn width_holding(points: F64, axes: Int) -> Int {
 
 fn time_queries<n>(points: Scatter<n>) {
   time("position", 100_000, run => (points.position(run * 9_999_991) else [0; n])[0])
+  time("nth on the grid", 100_000, run => points.nth(points.grid, run * 9_999_991)?.number else 0)
   wide = cube<n>(side / 7, side / 2)
   time("list a million", 3, _ => points.points(wide).get(1_000_000)?.number else 0)
   for (name, held, runs) in [("a thousand", 1e3, 1000), ("a billion", 1e9, 3), ("half", 5e11, 1)] {

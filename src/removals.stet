@@ -6,6 +6,12 @@ pub fn rank(removed: [Int], number: Int) -> Int { removed.partition_point(other 
 
 pub fn has(removed: [Int], number: Int) -> Bool { removed.get(rank(removed, number)) == number }
 
+// Returns the number at this index among those from `first` on that aren't removed. None of the
+// removed numbers may be less than `first`.
+pub fn nth_kept(removed: [Int], first: Int, index: Int) -> Int {
+  first + index + removed.size.partition_point(at => removed[at] - at <= first + index)
+}
+
 // Returns false if it was there already.
 pub fn add(edit removed: List<Int>, number: Int) -> Bool {
   if has(removed, number) { return false }
