@@ -7,6 +7,7 @@ import ./src/counting
 import ./src/dice { Dice }
 import ./src/indexing
 import ./src/listing
+import ./src/nearest
 import ./src/node { Node }
 import ./src/removals
 
@@ -77,6 +78,13 @@ pub fn Scatter.nth(self, box: Bounds<n>, index: Int) -> Point<n>? {
   } else {
     none
   }
+}
+
+// Returns the `limit` points that are nearest to a position in a straight line, or all of them if
+// there are fewer. The nearest is first, and a tie goes to the lower number. The position may be
+// off the grid.
+pub fn Scatter.nearest(self, target: [Int; n], limit: Count = 1) -> List<Point<n>> {
+  nearest.find(@root, @removed, target, limit)
 }
 
 // Leaves a point out of every later answer. The others keep their numbers and positions. Returns

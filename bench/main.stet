@@ -25,6 +25,16 @@ fn width_holding(points: F64, axes: Int) -> Int {
 fn time_queries<n>(points: Scatter<n>) {
   time("position", 100_000, run => (points.position(run * 9_999_991) else [0; n])[0])
   time("nth on the grid", 100_000, run => points.nth(points.grid, run * 9_999_991)?.number else 0)
+  for (limit, runs) in [(1, 10_000), (1000, 100)] {
+    time("nearest {limit}", runs, run => points.nearest([run * 99_999_999_977; n], limit)[0].number)
+  }
+
+  time("nearest from far off the grid", 3, _ => {
+    var target = [side / 3; n]
+    target[0] = Int.max_value()
+    points.nearest(target)[0].number
+  })
+
   wide = cube<n>(side / 7, side / 2)
   time("list a million", 3, _ => points.points(wide).get(1_000_000)?.number else 0)
   for (name, held, runs) in [("a thousand", 1e3, 1000), ("a billion", 1e9, 3), ("half", 5e11, 1)] {

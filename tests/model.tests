@@ -1,6 +1,7 @@
 // Small worlds for generated tests, and plain answers to compare with. Those come from asking for
 // every point's position, and share no code with the package's searches.
 
+import big
 import scatter { Bounds, Point, Scatter }
 
 // With so few coordinates, boxes often overlap, and points often share a cell or tie.
@@ -44,4 +45,21 @@ pub fn points_in<n>(points: Scatter<n>, box: Bounds<n>) -> List<Point<n>> {
   }
 
   found
+}
+
+// Returns all the points, with the nearest first.
+pub fn by_distance<n>(points: Scatter<n>, target: [Int; n]) -> List<Point<n>> {
+  var measured = points_in(points, points.grid).map(point => {
+    var squared = big.Integer.from_int(0)
+    for axis in 0..n {
+      gap = big.Integer.from_int(point.position[axis]).sub_int(target[axis])
+      squared = squared.add(gap.mul(gap))
+    }
+
+    (squared, point)
+  })
+
+  // The sort is stable, so ties stay in order of number.
+  measured.sort_with((one, other) => one.0.compare(other.0) < 0)
+  measured.map(((_, point)) => point)
 }
