@@ -9,13 +9,20 @@ import ./src/indexing
 import ./src/listing
 import ./src/nearest
 import ./src/node { Node }
+import ./src/regions { plant }
 import ./src/removals
+
+// A weight that's relative to the other densities. Zero means no points at all.
+pub type Density = regions.Density
 
 // The cells from `low` up to `high` on each axis, including `low` and not `high`.
 pub type Bounds<n> = bounds.Bounds<n>
 
 // A point's `number` and its `position`.
 pub type Point<n> = node.Point<n>
+
+// A box with its own `density`, such as `Region { bounds: core, density: 50 }`.
+pub type Region<n> = regions.Region<n>
 
 // An iterator over points.
 pub type Listing<n> = listing.Listing<n>
@@ -39,9 +46,21 @@ pub type Scatter<n> {
 }
 
 // Defines `total` points, each of which falls on the grid independently of the others.
-pub fn Scatter.new(seed: Int, grid: Bounds<n>, total: Count) -> Scatter<n> fails NoRoom {
-  if total > 0 and grid.is_empty() { fail NoRoom {} }
-  Scatter { grid, root: Node.even(grid, 0, total, Dice.new(seed)) }
+//
+// A cell's chance of getting a point is in proportion to its density. That's zero if any region of
+// zero density has the cell. Otherwise it's that of the last region that has it, or `background` if
+// none does.
+pub fn Scatter.new(
+  seed: Int,
+  grid: Bounds<n>,
+  total: Count,
+  regions: [Region<n>] = [],
+  background: Density = 1,
+) -> Scatter<n> fails NoRoom {
+  dice = Dice.new(seed)
+  if total == 0 { return Scatter { grid, root: Node.even(grid, 0, 0, dice) } }
+  root = plant(grid, background, regions, total, dice) else fail NoRoom {}
+  Scatter { grid, root }
 }
 
 // Returns how many points were defined, including any that have been removed.

@@ -1,5 +1,5 @@
-// The tree that divides the points among smaller and smaller boxes. It's never stored, since each
-// node can work out its own halves.
+// The tree that divides the points among smaller and smaller boxes. Only the nodes that are cut
+// along a region's edge are stored, and every other can work out its own halves.
 //
 // Every point's position follows from the rules here, so a change to them moves every scatter.
 
@@ -18,6 +18,7 @@ pub type Node<n> {
   pub readonly count: Int,
   dice: Dice,
   next_axis: Int,
+  stored: Frozen<Halves<n>>? = none,
 }
 
 pub data Point<n> { number: Int, position: [Int; n] }
@@ -28,12 +29,21 @@ pub fn Node.even(bounds: Bounds<n>, first: Int, count: Int, dice: Dice) -> Node<
   Node { bounds, first, count, dice, next_axis: 0 }
 }
 
+// Returns a node whose points have been divided already.
+pub fn Node.joining(bounds: Bounds<n>, dice: Dice, take halves: Halves<n>) -> Node<n> {
+  first = halves.lower.first
+  count = halves.lower.count + halves.upper.count
+  Node { bounds, first, count, dice, next_axis: 0, stored: Frozen.of(halves) }
+}
+
 // Returns the number after that of its last point.
 pub fn Node.end(self) -> Int { @first + @count }
 
 // Divides the node's points between two halves of its box. Returns none for a leaf, which has a few
 // points, or any number in a single cell.
 pub fn Node.halves(self) -> Halves<n>? {
+  if @stored is some(halves) { return halves.value }
+
   // On a line, halving down to single points is what puts their numbers in order of position.
   if @count <= (if n == 1 { 1 } else { max_placed }) { return none }
 

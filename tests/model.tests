@@ -2,13 +2,22 @@
 // every point's position, and share no code with the package's searches.
 
 import big
-import scatter { Bounds, Point, Scatter }
+import scatter { Bounds, NoRoom, Point, Region, Scatter }
 
 // With so few coordinates, boxes often overlap, and points often share a cell or tie.
 pub type Coordinate = Int where -12 <= it <= 12
 pub type Total = Int where 0 <= it <= 400
 pub data Corners<n> { one: [Coordinate; n], other: [Coordinate; n] }
-pub data World<n> { seed: Int, grid: Corners<n>, total: Total, removed: List<Total> }
+pub type Density = Int where 0 <= it <= 5
+pub data Patch<n> { corners: Corners<n>, density: Density }
+
+pub data World<n> {
+  seed: Int,
+  grid: Corners<n>,
+  total: Total,
+  patches: List<Patch<n>>,
+  removed: List<Total>,
+}
 
 // Returns the box that has both corners in it.
 pub fn Corners.box(self) -> Bounds<n> {
@@ -21,8 +30,15 @@ pub fn Corners.box(self) -> Bounds<n> {
   box
 }
 
+pub fn Patch.region(self) -> Region<n> { Region { bounds: @corners.box(), density: @density } }
+
+// If the patches leave no room, the world does without them.
 pub fn World.scatter(self) -> Scatter<n> {
-  var points = Scatter.new(@seed, @grid.box(), @total)
+  regions = @patches.map(patch => patch.region())
+  var points = Scatter.new(@seed, @grid.box(), @total, regions) catch NoRoom(_) {
+    Scatter.new(@seed, @grid.box(), @total)
+  }
+
   for number in @removed { _ = points.remove(number) }
   points
 }
@@ -62,4 +78,9 @@ pub fn by_distance<n>(points: Scatter<n>, target: [Int; n]) -> List<Point<n>> {
   // The sort is stable, so ties stay in order of number.
   measured.sort_with((one, other) => one.0.compare(other.0) < 0)
   measured.map(((_, point)) => point)
+}
+
+pub fn density_at<n>(position: [Int; n], regions: [Region<n>], background: Int) -> Int {
+  around = regions.filter(region => is_inside(position, region.bounds))
+  if around.any(region => region.density == 0) { 0 } else { around.last()?.density else background }
 }

@@ -1,0 +1,86 @@
+import scatter { Bounds, NoRoom, Region, Scatter }
+import ./model { Density, Patch }
+import ./statistics { is_good_fit }
+
+// With this many points, a cell's count is within a few millionths of its share.
+const crowd = 1_000_000_000_000_000_000
+
+test "each cell gets its density's share" (
+  seed: Int,
+  patches: List<Patch<2>>,
+  background: Density,
+) {
+  grid = Bounds { low: [-6, -5], high: [7, 6] }
+  regions = patches.map(patch => patch.region())
+  cells = List.filled_by(13 * 11, index => [index / 11 - 6, index % 11 - 5])
+  weight = cells.sum(cell => model.density_at(cell, regions, background))
+  if weight == 0 {
+    expect Scatter.new(seed, grid, crowd, regions, background) fails NoRoom {}
+    return
+  }
+
+  points = Scatter.new(seed, grid, crowd, regions, background)
+  for [x, y] in cells {
+    share = F64(crowd) * F64(model.density_at([x, y], regions, background)) / F64(weight)
+    count = points.count(Bounds { low: [x, y], high: [x + 1, y + 1] })
+    expect (F64(count) - share).abs() <= 7.0 * share.sqrt()
+  }
+}
+
+test "a region of zero density holds no points, with any coordinates and in any order" (
+  seed: Int,
+  regions: List<Region<3>>,
+) {
+  grid = Bounds { low: [Int.min_value(); 3], high: [Int.max_value(); 3] }
+  points = Scatter.new(seed, grid, 200, regions) catch NoRoom(_) { return }
+  expect points.points(grid).count() == 200
+  expect points.points(grid).all(point => model.density_at(point.position, regions, 1) > 0)
+}
+
+test "a lone point picks its region by weight" {
+  regions = [
+    Region { bounds: Bounds { low: [0], high: [10] }, density: 6 },
+    Region { bounds: Bounds { low: [20], high: [30] }, density: 3 },
+  ]
+
+  var tallies = [0; 3]
+  for seed in 0..2000 {
+    [x] = try Scatter.new(seed, Bounds { low: [0], high: [30] }, 1, regions).position(0)
+    tallies[x / 10] += 1
+  }
+
+  expect is_good_fit(tallies, [1200.0, 200.0, 600.0])
+}
+
+test "one cell can hold every point of a grid with more cells than a float can count" {
+  grid = Bounds { low: [Int.min_value(); 20], high: [Int.max_value(); 20] }
+  cell = Bounds { low: [5; 20], high: [6; 20] }
+  regions = [Region { bounds: cell, density: Int.max_value() }]
+  expect Scatter.new(1, grid, crowd, regions, background: 0).count(cell) == crowd
+  expect Scatter.new(1, grid, crowd, regions).count(cell) == 0
+}
+
+test "a faint background keeps its share beside a very dense region" {
+  dense = Region { bounds: Bounds { low: [0], high: [1] }, density: crowd / 100 }
+  faint = Bounds { low: [1], high: [2] }
+  var sum = 0
+  for seed in 0..100 {
+    sum += Scatter.new(seed, Bounds { low: [0], high: [2] }, crowd, [dense]).count(faint)
+  }
+
+  expect 9600 < sum < 10_400
+}
+
+test "regions that are empty or off the grid change nothing" {
+  grid = Bounds { low: [0, 0], high: [100, 100] }
+  bounds = each(Bounds { low: [50, 60], high: [70, 40] }, Bounds { low: [100, 0], high: [200, 50] })
+  expect Scatter.new(1, grid, 50, [Region { bounds, density: each(0, 9) }]).points(grid).list()
+    == Scatter.new(1, grid, 50).points(grid).list()
+}
+
+test "no points need no room" {
+  grid = Bounds { low: [0, 0], high: [each(-1, 0, 9), 9] }
+  points = Scatter.new(1, grid, 0, background: 0)
+  expect points.count(grid) == 0 and points.points(grid).count() == 0
+  expect points.nth(grid, 0) is none and points.nearest([0, 0]) == []
+}
