@@ -1,6 +1,7 @@
 // Times each kind of query on a trillion points.
 
-import scatter { Bounds, Scatter }
+import random
+import scatter { Bounds, Region, Scatter }
 
 const trillion = 1_000_000_000_000
 const side = 1_000_000_000_000_000
@@ -47,6 +48,23 @@ fn time_queries<n>(points: Scatter<n>) {
   }
 }
 
+// Returns cubes in space at random places, one in four of which is a void.
+fn random_regions(count: Size, width: Int) -> List<Region<3>> {
+  var rng = random.new(1)
+  List.filled_by(count, index => {
+    low = [rng.below(side), rng.below(side), rng.below(side)]
+    high = [low[0] + width, low[1] + width, low[2] + width]
+    Region { bounds: Bounds { low, high }, density: index % 4 * 10 }
+  })
+}
+
+fn time_regions(name: Str, regions: [Region<3>]) {
+  time(name, 1, _ => {
+    points = Scatter.new(1, cube<3>(0, side), trillion, regions) catch _ { panic("there's room") }
+    points.nearest([side / 2; 3])[0].number
+  })
+}
+
 fn main() {
   Console.print("On a line")
   time_queries(Scatter.new(1, cube<1>(0, side), trillion))
@@ -54,4 +72,23 @@ fn main() {
   time_queries(Scatter.new(1, cube<2>(0, side), trillion))
   Console.print("In space")
   time_queries(Scatter.new(1, cube<3>(0, side), trillion))
+
+  Console.print("Defining a scatter in space")
+  time_regions("10,000 small regions", random_regions(10_000, side / 100))
+  time_regions("1,000 overlapping regions", random_regions(1000, side / 4))
+  time_regions("1,000 nested regions", List.filled_by(1000, index => {
+    margin = index * (side / 2000)
+    Region { bounds: cube<3>(margin, side - 2 * margin), density: index + 1 }
+  }))
+
+  Console.print("On a plane, with 10,000 regions and 100,000 removals")
+  var rng = random.new(2)
+  towns = List.filled_by(10_000, _ => {
+    low = [rng.below(side), rng.below(side)]
+    Region { bounds: Bounds { low, high: [low[0] + side / 500, low[1] + side / 500] }, density: 5 }
+  })
+
+  var points = Scatter.new(1, cube<2>(0, side), trillion, towns)
+  time("remove", 100_000, _ => Int(points.remove(rng.below(trillion))))
+  time_queries(points)
 }
