@@ -29,10 +29,14 @@ pub fn draw(source: Dice, trials: Int, chance: F64) -> Int {
 fn by_tossing(edit dice: Dice, trials: Int, chance: F64) -> Int {
   require trials >= 0
 
+  claim 0 <= result <= trials
+
   var successes = 0, unsettled = trials
   scaled = (chance * F64(1 << 62)).to_int(0, 1 << 61) else panic("the chance is at most a half")
   var bits = u64(scaled) << 2
   while unsettled > 0 and bits != 0 {
+    invariant 0 <= successes and 0 <= unsettled <= trials - successes
+
     settled = dice.heads(unsettled)
     if (bits >> 63) == 1 { successes += settled }
     unsettled -= settled

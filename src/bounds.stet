@@ -24,9 +24,14 @@ pub fn Bounds.covers(self, other: Bounds<n>) -> Bool {
 pub fn Bounds.cut(self, axis: Int, at: Int) -> (Bounds<n>, Bounds<n>) {
   require 0 <= axis < n, @low[axis] <= at <= @high[axis]
 
+  claim result.0.girth(n) == @girth(n) - (@high[axis] - at)
+  claim result.1.girth(n) == @girth(n) - (at - @low[axis])
+
   var lower = self, upper = self
   lower.high[axis] = at
   upper.low[axis] = at
+  proof narrowing(self, lower, axis, n)
+  proof narrowing(self, upper, axis, n)
   (lower, upper)
 }
 
@@ -35,4 +40,40 @@ pub fn Bounds.width(self, axis: Int) -> u64 {
   require 0 <= axis < n, @low[axis] <= @high[axis]
 
   u64(i128(@high[axis]) - @low[axis])
+}
+
+// The sum of the box's widths, on all of its axes or on the first few.
+pub spec fn Bounds.girth(self, axes: Int) -> Int {
+  claim result >= 0
+
+  if axes <= 0 or axes > n {
+    0
+  } else {
+    @girth(axes - 1) + max(0, @high[axes - 1] - @low[axes - 1])
+  }
+}
+
+proof fn narrowing<n>(wide: Bounds<n>, narrow: Bounds<n>, axis: Int, axes: Int) {
+  require 0 <= axis < n, 0 <= axes <= n
+  require every other in 0..n {
+    other == axis
+      or (wide.low[other] == narrow.low[other] and wide.high[other] == narrow.high[other])
+  }
+
+  claim wide.girth(axes) - narrow.girth(axes)
+    == if axis >= axes {
+      0
+    } else {
+      max(0, wide.high[axis] - wide.low[axis]) - max(0, narrow.high[axis] - narrow.low[axis])
+    }
+
+  if axes > 0 { narrowing(wide, narrow, axis, axes - 1) }
+}
+
+pub proof fn covering<n>(outer: Bounds<n>, inner: Bounds<n>, axes: Int) {
+  require outer.covers(inner), 0 <= axes <= n
+
+  claim inner.girth(axes) <= outer.girth(axes)
+
+  if axes > 0 { covering(outer, inner, axes - 1) }
 }

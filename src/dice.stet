@@ -33,6 +33,9 @@ pub fn Dice.fraction(edit self) -> F64 { (F64(Int(@word() >> 12)) + 0.5) / F64(1
 pub fn Dice.pick(self, index: Int, low: Int, high: Int) -> Int {
   require low < high
 
+  claim low <= result < high
+  claim never panics
+
   // This is Lemire's method. Without its rejections, some cells of a very wide grid would be twice
   // as likely as others.
   width = u64(i128(high) - low)
@@ -50,8 +53,12 @@ pub fn Dice.pick(self, index: Int, low: Int, high: Int) -> Int {
 pub fn Dice.heads(edit self, coins: Int) -> Int {
   require coins >= 0
 
+  claim 0 <= result <= coins
+
   var heads = 0, left = coins
   while left >= 64 {
+    invariant 0 <= heads <= coins - left
+
     heads += @word().count_ones()
     left -= 64
   }

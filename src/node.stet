@@ -4,7 +4,7 @@
 // Every point's position follows from the rules here, so a change to them moves every scatter.
 
 import ./binomial
-import ./bounds { Bounds }
+import ./bounds { Bounds, covering }
 import ./dice { Dice }
 
 // A node with this few points places them directly, which is as random as halving it further, and
@@ -20,17 +20,28 @@ pub type Node<n> {
   next_axis: Int,
   stored: Frozen<Halves<n>>? = none,
 }
+  claim 0 <= @first and 0 <= @count and @first + @count <= Int.max_value()
+  claim @count == 0 or not @bounds.is_empty()
+  claim 0 <= @next_axis <= n
+  claim if @stored is some(halves) {
+    halves.value.divide(@bounds, @first, @count) and 0 < halves.lower.count < @count
+  }
 
 pub data Point<n> { number: Int, position: [Int; n] }
 pub data Halves<n> { lower: Node<n>, upper: Node<n> }
 
 // Returns a node whose points are each as likely to be in one of its cells as in another.
 pub fn Node.even(bounds: Bounds<n>, first: Int, count: Int, dice: Dice) -> Node<n> {
+  require 0 <= first, 0 <= count <= Int.max_value() - first, count == 0 or not bounds.is_empty()
+
   Node { bounds, first, count, dice, next_axis: 0 }
 }
 
 // Returns a node whose points have been divided already.
 pub fn Node.joining(bounds: Bounds<n>, dice: Dice, take halves: Halves<n>) -> Node<n> {
+  require halves.lower.count > 0, halves.upper.count > 0, halves.upper.first == halves.lower.end()
+  require bounds.covers(halves.lower.bounds), bounds.covers(halves.upper.bounds)
+
   first = halves.lower.first
   count = halves.lower.count + halves.upper.count
   Node { bounds, first, count, dice, next_axis: 0, stored: Frozen.of(halves) }
@@ -42,7 +53,17 @@ pub fn Node.end(self) -> Int { @first + @count }
 // Divides the node's points between two halves of its box. Returns none for a leaf, which has a few
 // points, or any number in a single cell.
 pub fn Node.halves(self) -> Halves<n>? {
-  if @stored is some(halves) { return halves.value }
+  claim if result is some(halves) {
+    halves.divide(@bounds, @first, @count)
+      and halves.lower.extent() < @extent()
+      and halves.upper.extent() < @extent()
+  }
+
+  if @stored is some(halves) {
+    proof covering(@bounds, halves.lower.bounds, n)
+    proof covering(@bounds, halves.upper.bounds, n)
+    return halves.value
+  }
 
   // On a line, halving down to single points is what puts their numbers in order of position.
   if @count <= (if n == 1 { 1 } else { max_placed }) { return none }
@@ -73,6 +94,8 @@ pub fn Node.halves(self) -> Halves<n>? {
 // The axes take turns. Always cutting the longest would let a box's edge run through every leaf of
 // a long, thin grid.
 fn Node.axis_to_cut(self) -> Int? {
+  claim if result is some(axis) { 0 <= axis < n and @bounds.high[axis] - @bounds.low[axis] > 1 }
+
   for turn in 0..n {
     axis = (@next_axis + turn) % n
     if @bounds.width(axis) > 1 { return axis }
@@ -85,6 +108,10 @@ fn Node.axis_to_cut(self) -> Int? {
 pub fn Node.point(self, number: Int) -> Point<n> {
   require @first <= number < @end()
 
+  claim result.number == number and @bounds.has(result.position)
+  claim every axis in 0..n { result.position[axis] == @coordinate(number, axis) }
+  claim never panics
+
   var position = @bounds.low
   for axis in 0..n { position[axis] = @coordinate(number, axis) }
   Point { number, position }
@@ -93,6 +120,10 @@ pub fn Node.point(self, number: Int) -> Point<n> {
 // Whether one of a leaf's points is in a box. It's faster than `point`, since it only draws the
 // coordinates that could be outside.
 pub inline fn Node.places_in(self, number: Int, box: Bounds<n>) -> Bool {
+  require @first <= number < @end()
+
+  claim result == box.has(@point(number).position)
+
   var is_inside = true
   for axis in 0..n {
     if box.low[axis] <= @bounds.low[axis] and @bounds.high[axis] <= box.high[axis] { continue }
@@ -113,10 +144,45 @@ inline fn Node.coordinate(self, number: Int, axis: Int) -> Int {
 pub fn Node.locate(self, number: Int) -> [Int; n] {
   require @first <= number < @end()
 
+  claim result == @position_of(number)
+  decreases @extent()
+
   halves = @halves() else return @point(number).position
   if number < halves.lower.end() {
     halves.lower.locate(number)
   } else {
     halves.upper.locate(number)
+  }
+}
+
+// The claims are written in terms of these definitions, which are never compiled.
+
+// Whether the halves are inside a box, and share out these numbers with none lost or repeated.
+pub spec fn Halves.divide(self, bounds: Bounds<n>, first: Int, count: Int) -> Bool {
+  @lower.first == first
+    and @upper.first == first + @lower.count
+    and @lower.count + @upper.count == count
+    and bounds.covers(@lower.bounds)
+    and bounds.covers(@upper.bounds)
+}
+
+// A measure that's smaller for each half than for its node, so that every descent ends.
+pub spec fn Node.extent(self) -> Int {
+  claim result >= 0
+
+  @count + @bounds.girth(n)
+}
+
+// Where one of the node's points is.
+pub spec fn Node.position_of(self, number: Int) -> [Int; n] {
+  claim if @first <= number < @first + @count { @bounds.has(result) }
+  decreases @extent()
+
+  if number < @first or number >= @first + @count { return @bounds.low }
+  halves = @halves() else return @point(number).position
+  if number < halves.upper.first {
+    halves.lower.position_of(number)
+  } else {
+    halves.upper.position_of(number)
   }
 }
