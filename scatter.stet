@@ -44,6 +44,7 @@ pub type Scatter<n> {
   pub readonly removed: List<Int> = [],
   root: Node<n>,
 }
+  claim @root.first == 0
 
 // Defines `total` points, each of which falls on the grid independently of the others.
 //
@@ -57,6 +58,19 @@ pub fn Scatter.new(
   regions: [Region<n>] = [],
   background: Density = 1,
 ) -> Scatter<n> fails NoRoom {
+  claim if succeeds {
+    result.grid == grid and result.total() == total and result.removed.is_empty()
+  }
+
+  // Every point is on the grid, and none is in a region of zero density.
+  claim if succeeds {
+    every number in 0..total {
+      grid.has(result.position_of(number)) and every region in regions {
+        region.density > 0 or not region.bounds.has(result.position_of(number))
+      }
+    }
+  }
+
   dice = Dice.new(seed)
   if total == 0 { return Scatter { grid, root: Node.even(grid, 0, 0, dice) } }
   root = plant(grid, background, regions, total, dice) else fail NoRoom {}
@@ -76,6 +90,9 @@ pub fn Scatter.has(self, number: Int) -> Bool {
 
 // Returns where a point is, or none if it was removed or never existed.
 pub fn Scatter.position(self, number: Int) -> [Int; n]? {
+  claim (result is not none) == @has(number)
+  claim if result is some(position) { position == @position_of(number) }
+
   if @has(number) { @root.locate(number) } else { none }
 }
 
@@ -114,3 +131,8 @@ pub fn Scatter.remove(edit self, number: Int) -> Bool {
 
 // Puts a point back where it was. Returns false if it wasn't removed.
 pub fn Scatter.restore(edit self, number: Int) -> Bool { removals.forget(edit @removed, number) }
+
+// The claims are written in terms of these definitions, which are never compiled.
+
+// Where a point is, whether or not it has been removed.
+pub spec fn Scatter.position_of(self, number: Int) -> [Int; n] { @root.position_of(number) }

@@ -30,6 +30,14 @@ pub fn plant<n>(
   total: Int,
   dice: Dice,
 ) -> Node<n>? {
+  require total >= 0
+
+  claim if result is some(root) {
+    root.first == 0
+      and root.count == total
+      and every number in 0..total { is_allowed(root.position_of(number), grid, regions) }
+  }
+
   // A cell that no region has gets no points, so a background of zero is left out. As a region, it
   // would win over all of the others.
   var layers = List<Region<n>>()
@@ -40,6 +48,12 @@ pub fn plant<n>(
 
 // Returns the part of a box that has room for points, if any does.
 fn survey<n>(bounds: Bounds<n>, regions: [Region<n>]) -> Zone<n>? {
+  claim if result is some(zone) {
+    every position: [Int; n] {
+      if zone.has(position) { is_allowed(position, bounds, regions) }
+    }
+  }
+
   visible = visible_in(bounds, regions)
   if visible.any(region => region.density == 0 and region.bounds.covers(bounds)) { return none }
   top = try visible.last_where(region => region.density > 0)
@@ -55,6 +69,11 @@ fn survey<n>(bounds: Bounds<n>, regions: [Region<n>]) -> Zone<n>? {
 // Returns the regions that may decide a density in this box. A later region hides an earlier one,
 // but nothing hides a zero.
 fn visible_in<n>(bounds: Bounds<n>, regions: [Region<n>]) -> List<Region<n>> {
+  claim every region in result { region.bounds.overlaps(bounds) }
+  claim every region in regions {
+    if region.density == 0 and region.bounds.overlaps(bounds) { result.has(region) }
+  }
+
   floor = regions.find_last_where(region => region.bounds.covers(bounds))
   var visible = List<Region<n>>()
   for index, region in regions {
@@ -68,15 +87,28 @@ fn visible_in<n>(bounds: Bounds<n>, regions: [Region<n>]) -> List<Region<n>> {
 // Returns the middle one of the edges that run through a box, on the axis that has the most of
 // them, which keeps the tree shallow. Returns none if there are no such edges.
 fn choose_cut<n>(bounds: Bounds<n>, regions: [Region<n>]) -> Cut? {
+  claim if result is some(cut) {
+    0 <= cut.axis < n and bounds.low[cut.axis] < cut.at < bounds.high[cut.axis]
+  }
+
+  claim if result is none {
+    every region in regions {
+      if region.bounds.overlaps(bounds) { region.bounds.covers(bounds) }
+    }
+  }
+
   var best: Cut? = none, most = 0
   for axis in 0..n {
-    var edges = List<Int>()
-    for region in regions {
-      for edge in [region.bounds.low[axis], region.bounds.high[axis]] {
-        if bounds.low[axis] < edge < bounds.high[axis] { edges.push(edge) }
+    invariant if best is none {
+      most == 0 and every region in regions {
+        every done in 0..axis {
+          not is_within(region.bounds.low[done], bounds, done)
+            and not is_within(region.bounds.high[done], bounds, done)
+        }
       }
     }
 
+    var edges = edges_within(bounds, regions, axis)
     if edges.size > most {
       most = edges.size
       edges.sort()
@@ -87,6 +119,20 @@ fn choose_cut<n>(bounds: Bounds<n>, regions: [Region<n>]) -> Cut? {
   best
 }
 
+fn edges_within<n>(bounds: Bounds<n>, regions: [Region<n>], axis: Int) -> List<Int> {
+  require 0 <= axis < n
+
+  lows = regions.map(region => region.bounds.low[axis])
+  highs = regions.map(region => region.bounds.high[axis])
+  (lows + highs).filter(edge => is_within(edge, bounds, axis))
+}
+
+fn is_within<n>(edge: Int, bounds: Bounds<n>, axis: Int) -> Bool {
+  require 0 <= axis < n
+
+  bounds.low[axis] < edge < bounds.high[axis]
+}
+
 fn volume<n>(bounds: Bounds<n>) -> Integer {
   var cells = Integer.from_int(1)
   for axis in 0..n { cells = cells.mul(Integer.from_i128(bounds.width(axis))) }
@@ -95,6 +141,9 @@ fn volume<n>(bounds: Bounds<n>) -> Integer {
 
 // Returns a node with this many points in a zone. It leaves out any part that gets none.
 fn populate<n>(zone: Zone<n>, first: Int, count: Int, dice: Dice) -> Node<n> {
+  claim result.first == first and result.count == count
+  claim every number in first..first + count { zone.has(result.position_of(number)) }
+
   :divided(lower, upper) = zone.layout else return Node.even(zone.bounds, first, count, dice)
   lower_count = share(dice.fork(0), count, lower.weight, upper.weight)
   if lower_count == count { return populate(lower, first, count, dice.fork(1)) }
@@ -113,4 +162,19 @@ fn share(dice: Dice, count: Int, weight: Integer, other: Integer) -> Int {
   chance = lighter.divide_to_float(weight.add(other)) else panic("a zone's weight is positive")
   drawn = binomial.draw(dice, count, chance)
   if is_lighter { drawn } else { count - drawn }
+}
+
+// The claims are written in terms of these definitions, which are never compiled.
+
+// Whether a position is in a box, and outside every region of zero density.
+pub spec fn is_allowed<n>(position: [Int; n], bounds: Bounds<n>, regions: [Region<n>]) -> Bool {
+  bounds.has(position)
+    and every region in regions { region.density > 0 or not region.bounds.has(position) }
+}
+
+spec fn Zone.has(self, position: [Int; n]) -> Bool {
+  match @layout {
+    :even => @bounds.has(position)
+    :divided(lower, upper) => lower.has(position) or upper.has(position)
+  }
 }
