@@ -44,7 +44,7 @@ pub type Scatter<n> {
   pub readonly removed: List<Int> = [],
   root: Node<n>,
 }
-  claim @root.first == 0
+  claim @root.first == 0 and removals.fit(@removed, 0, @root.count)
 
 // Defines `total` points, each of which falls on the grid independently of the others.
 //
@@ -85,6 +85,8 @@ pub fn Scatter.remaining(self) -> Int { @total() - @removed.size }
 
 // Whether a point has this number, and hasn't been removed.
 pub fn Scatter.has(self, number: Int) -> Bool {
+  claim result == (0 <= number < @total() and not @removed.has(number))
+
   0 <= number < @total() and not removals.has(@removed, number)
 }
 
@@ -126,13 +128,33 @@ pub fn Scatter.nearest(self, target: [Int; n], limit: Count = 1) -> List<Point<n
 // Leaves a point out of every later answer. The others keep their numbers and positions. Returns
 // false if it was removed already, or never existed.
 pub fn Scatter.remove(edit self, number: Int) -> Bool {
+  claim result == (old self).has(number)
+  claim every other: Int { @has(other) == (other != number and (old self).has(other)) }
+  claim @has_same_points(old self)
+
   0 <= number < @total() and removals.add(edit @removed, number)
 }
 
 // Puts a point back where it was. Returns false if it wasn't removed.
-pub fn Scatter.restore(edit self, number: Int) -> Bool { removals.forget(edit @removed, number) }
+pub fn Scatter.restore(edit self, number: Int) -> Bool {
+  claim result == (old @removed).has(number)
+  claim every other: Int {
+    @has(other) == ((result and other == number) or (old self).has(other))
+  }
+
+  claim @has_same_points(old self)
+
+  removals.forget(edit @removed, number)
+}
 
 // The claims are written in terms of these definitions, which are never compiled.
 
 // Where a point is, whether or not it has been removed.
 pub spec fn Scatter.position_of(self, number: Int) -> [Int; n] { @root.position_of(number) }
+
+// Whether two scatters differ only in what has been removed.
+pub spec fn Scatter.has_same_points(self, other: Scatter<n>) -> Bool {
+  @grid == other.grid
+    and @total() == other.total()
+    and every number in 0..@total() { @position_of(number) == other.position_of(number) }
+}

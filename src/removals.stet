@@ -2,9 +2,20 @@
 // consecutive numbers, so a search can carry just that node's slice of it.
 
 // Returns how many of the numbers are less than this one.
-pub fn rank(removed: [Int], number: Int) -> Int { removed.partition_point(other => other < number) }
+pub fn rank(removed: [Int], number: Int) -> Int {
+  claim 0 <= result <= removed.size
+  claim if is_ascending(removed) {
+    every at, other in removed { (at < result) == (other < number) }
+  }
 
-pub fn has(removed: [Int], number: Int) -> Bool { removed.get(rank(removed, number)) == number }
+  removed.partition_point(other => other < number)
+}
+
+pub fn has(removed: [Int], number: Int) -> Bool {
+  claim if is_ascending(removed) { result == removed.has(number) }
+
+  removed.get(rank(removed, number)) == number
+}
 
 // Returns the number at this index among those from `first` on that aren't removed. None of the
 // removed numbers may be less than `first`.
@@ -14,6 +25,13 @@ pub fn nth_kept(removed: [Int], first: Int, index: Int) -> Int {
 
 // Returns false if it was there already.
 pub fn add(edit removed: List<Int>, number: Int) -> Bool {
+  proved require is_ascending(removed)
+
+  claim is_ascending(removed) and result == not (old removed).has(number)
+  claim every other: Int {
+    removed.has(other) == (other == number or (old removed).has(other))
+  }
+
   if has(removed, number) { return false }
   removed.insert(rank(removed, number), number)
   true
@@ -21,7 +39,27 @@ pub fn add(edit removed: List<Int>, number: Int) -> Bool {
 
 // Returns false if it wasn't there.
 pub fn forget(edit removed: List<Int>, number: Int) -> Bool {
+  proved require is_ascending(removed)
+
+  claim is_ascending(removed) and result == (old removed).has(number)
+  claim every other: Int {
+    removed.has(other) == (other != number and (old removed).has(other))
+  }
+
   if not has(removed, number) { return false }
   removed.remove(rank(removed, number))
   true
+}
+
+// The claims are written in terms of these definitions, which are never compiled.
+
+pub spec fn is_ascending(removed: [Int]) -> Bool {
+  every later in 0..removed.size {
+    every earlier in 0..later { removed[earlier] < removed[later] }
+  }
+}
+
+// Whether these could be the removals from the numbers `first..end`.
+pub spec fn fit(removed: [Int], first: Int, end: Int) -> Bool {
+  is_ascending(removed) and every number in removed { first <= number < end }
 }
