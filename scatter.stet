@@ -99,7 +99,11 @@ pub fn Scatter.position(self, number: Int) -> [Int; n]? {
 }
 
 // Returns how many points are in a box, which may reach beyond the grid.
-pub fn Scatter.count(self, box: Bounds<n>) -> Int { counting.count(@root, @removed, box) }
+pub fn Scatter.count(self, box: Bounds<n>) -> Int {
+  claim result == @numbers_in(box).size
+
+  counting.count(@root, @removed, box)
+}
 
 // Goes through the points in a box, in order of number. It works them out as it goes, so the box
 // may hold any number of them. To resume a listing, pass the number after the last one that you
@@ -151,6 +155,12 @@ pub fn Scatter.restore(edit self, number: Int) -> Bool {
 
 // Where a point is, whether or not it has been removed.
 pub spec fn Scatter.position_of(self, number: Int) -> [Int; n] { @root.position_of(number) }
+
+// The numbers of the points that are in a box and haven't been removed, in order.
+pub spec fn Scatter.numbers_in(self, box: Bounds<n>) -> [Int] {
+  range_list(0, @total())
+    .filter(number => box.has(@position_of(number)) and not @removed.has(number))
+}
 
 // Whether two scatters differ only in what has been removed.
 pub spec fn Scatter.has_same_points(self, other: Scatter<n>) -> Bool {

@@ -1,0 +1,77 @@
+// Laws about several calls. This file is only here for its proofs, and users can't import it.
+
+import ./scatter { Bounds, Scatter }
+
+// The counts of disjoint boxes add up to the count of their union.
+pub fn counts_add_up<n>(points: Scatter<n>, parts: [Bounds<n>], whole: Bounds<n>) -> Bool {
+  claim if tiles(parts, whole) { result }
+
+  counts = parts.map(part => points.count(part))
+  prove if tiles(parts, whole) {
+    parts.sum(part => count_below(points, part, points.total()))
+      == count_below(points, whole, points.total())
+  } by {
+    add_up_below(points, parts, whole, points.total())
+  }
+
+  prove every part in parts {
+    points.numbers_in(part).size == count_below(points, part, points.total())
+  }
+
+  prove counts.sum() == parts.sum(part => count_below(points, part, points.total()))
+  counts.sum() == points.count(whole)
+}
+
+// Generic code is proved only for the sizes that something calls it with.
+pub fn on_a_line(points: Scatter<1>, parts: [Bounds<1>], whole: Bounds<1>) {
+  use_all(points, parts, whole)
+}
+
+pub fn on_a_plane(points: Scatter<2>, parts: [Bounds<2>], whole: Bounds<2>) {
+  use_all(points, parts, whole)
+}
+
+pub fn in_space(points: Scatter<3>, parts: [Bounds<3>], whole: Bounds<3>) {
+  use_all(points, parts, whole)
+}
+
+fn use_all<n>(points: Scatter<n>, parts: [Bounds<n>], whole: Bounds<n>) {
+  _ = counts_add_up(points, parts, whole)
+}
+
+// Whether each cell of the whole is in just one of the parts, and no other cell is in any.
+pub spec fn tiles<n>(parts: [Bounds<n>], whole: Bounds<n>) -> Bool {
+  every position: [Int; n] {
+    parts.count(part => part.has(position)) == Int(whole.has(position))
+  }
+}
+
+spec fn count_below<n>(points: Scatter<n>, box: Bounds<n>, end: Int) -> Int {
+  range_list(0, end)
+    .count(number => box.has(points.position_of(number)) and not points.removed.has(number))
+}
+
+proof fn add_up_below<n>(points: Scatter<n>, parts: [Bounds<n>], whole: Bounds<n>, end: Int) {
+  require tiles(parts, whole), end >= 0
+
+  claim parts.sum(part => count_below(points, part, end)) == count_below(points, whole, end)
+  decreases end
+
+  if end == 0 { return }
+  add_up_below(points, parts, whole, end - 1)
+  add_one_point(points, parts, end - 1)
+}
+
+proof fn add_one_point<n>(points: Scatter<n>, parts: [Bounds<n>], number: Int) {
+  require number >= 0
+
+  claim parts.sum(part => count_below(points, part, number + 1))
+    == parts.sum(part => count_below(points, part, number))
+      + if points.removed.has(number) {
+        0
+      } else {
+        parts.count(part => part.has(points.position_of(number)))
+      }
+
+  if parts.size > 0 { add_one_point(points, parts[..parts.size - 1], number) }
+}

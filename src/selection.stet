@@ -1,0 +1,88 @@
+// Defines which points a box selects, by looking at every number in turn. Counting, listing and
+// indexing are each proved to agree with this. Nothing here is compiled.
+
+import ./bounds { Bounds }
+import ./node { Halves, Node }
+import ./removals
+
+pub spec fn is_selected<n>(node: Node<n>, removed: [Int], box: Bounds<n>, number: Int) -> Bool {
+  box.has(node.position_of(number)) and not removed.has(number)
+}
+
+// The numbers of a node's points that are in the box and haven't been removed, in order.
+pub spec fn selected<n>(node: Node<n>, removed: [Int], box: Bounds<n>) -> [Int] {
+  range_list(node.first, node.first + node.count)
+    .filter(number => is_selected(node, removed, box, number))
+}
+
+pub proof fn none_if_apart<n>(node: Node<n>, removed: [Int], box: Bounds<n>) {
+  require not box.overlaps(node.bounds)
+
+  claim selected(node, removed, box).size == 0
+
+  filter_none(
+    range_list(node.first, node.first + node.count),
+    number => is_selected(node, removed, box, number),
+  )
+}
+
+pub proof fn all_if_covered<n>(node: Node<n>, removed: [Int], box: Bounds<n>) {
+  require box.covers(node.bounds), removals.fit(removed, node.first, node.first + node.count)
+
+  claim selected(node, removed, box).size == node.count - removed.size
+
+  less_the_removed(node, removed, box, node.first + node.count)
+  prove every number in node.first..node.first + node.count { box.has(node.position_of(number)) }
+}
+
+// The points that are selected below `end` are those in the box, less the removed ones in the box.
+pub proof fn less_the_removed<n>(node: Node<n>, removed: [Int], box: Bounds<n>, end: Int) {
+  require node.first <= end, removals.fit(removed, node.first, end)
+
+  claim range_list(node.first, end).count(number => is_selected(node, removed, box, number))
+    == range_list(node.first, end).count(number => box.has(node.position_of(number)))
+      - removed.count(number => box.has(node.position_of(number)))
+  decreases end - node.first
+
+  if end == node.first { return }
+  earlier = if removed.last() == end - 1 { removed[..removed.size - 1] } else { removed }
+  less_the_removed(node, earlier, box, end - 1)
+  count_same(
+    range_list(node.first, end - 1),
+    number => is_selected(node, removed, box, number),
+    number => is_selected(node, earlier, box, number),
+  )
+}
+
+pub proof fn by_halves<n>(
+  node: Node<n>,
+  halves: Halves<n>,
+  removed: [Int],
+  middle: Int,
+  box: Bounds<n>,
+) {
+  require node.halves() is some(actual) and identical(actual, halves)
+  require removals.fit(removed, node.first, node.first + node.count), 0 <= middle <= removed.size
+  require every at, number in removed { (at < middle) == (number < halves.upper.first) }
+
+  claim removals.fit(removed[..middle], halves.lower.first, halves.upper.first)
+  claim removals.fit(removed[middle..], halves.upper.first, node.first + node.count)
+  claim selected(node, removed, box)
+    == selected(halves.lower, removed[..middle], box)
+      + selected(halves.upper, removed[middle..], box)
+
+  lower = range_list(node.first, halves.upper.first)
+  upper = range_list(halves.upper.first, node.first + node.count)
+  range_list_join(node.first, halves.upper.first, node.first + node.count)
+  filter_join(lower, upper, number => is_selected(node, removed, box, number))
+  filter_same(
+    lower,
+    number => is_selected(node, removed, box, number),
+    number => is_selected(halves.lower, removed[..middle], box, number),
+  )
+  filter_same(
+    upper,
+    number => is_selected(node, removed, box, number),
+    number => is_selected(halves.upper, removed[middle..], box, number),
+  )
+}
