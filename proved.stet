@@ -37,6 +37,7 @@ pub fn in_space(points: Scatter<3>, parts: [Bounds<3>], whole: Bounds<3>) {
 
 fn use_all<n>(points: Scatter<n>, parts: [Bounds<n>], whole: Bounds<n>) {
   _ = counts_add_up(points, parts, whole)
+  _ = points.nth(whole, 0)
 }
 
 // Whether each cell of the whole is in just one of the parts, and no other cell is in any.

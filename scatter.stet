@@ -115,6 +115,11 @@ pub fn Scatter.points(self, box: Bounds<n>, first: Int = 0) -> Listing<n> {
 // Returns the point at this index of a box's listing, counting from 0, or none if there isn't one.
 // It takes about as long as `count` at most, however large the index is.
 pub fn Scatter.nth(self, box: Bounds<n>, index: Int) -> Point<n>? {
+  claim (result is not none) == (0 <= index < @numbers_in(box).size)
+  claim if result is some(point) {
+    point.number == @numbers_in(box)[index] and point.position == @position_of(point.number)
+  }
+
   if index >= 0 and indexing.find(@root, @removed, box, index) is :found(point) {
     point
   } else {

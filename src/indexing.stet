@@ -3,6 +3,7 @@
 import ./bounds { Bounds }
 import ./node { Node, Point }
 import ./removals
+import ./selection { is_selected, selected }
 
 // The point, or else how many the node has in the box, which are too few to reach the index.
 pub type Outcome<n> = found(Point<n>) | passed(Int)
@@ -10,13 +11,35 @@ pub type Outcome<n> = found(Point<n>) | passed(Int)
 // `removed` has the numbers that were removed from this node, and no others.
 pub fn find<n>(node: Node<n>, removed: [Int], box: Bounds<n>, index: Int) -> Outcome<n> {
   require index >= 0
+  proved require removals.fit(removed, node.first, node.end())
 
-  if not box.overlaps(node.bounds) { return :passed(0) }
+  spec numbers = selected(node, removed, box)
+
+  claim if result is :passed(count) { count == numbers.size and count <= index }
+  claim if result is :found(point) {
+    index < numbers.size
+      and point.number == numbers[index]
+      and node.first <= point.number < node.end()
+      and point.position == node.position_of(point.number)
+  }
+
+  decreases node.extent()
+
+  if not box.overlaps(node.bounds) {
+    proof selection.none_if_apart(node, removed, box)
+    return :passed(0)
+  }
+
   is_covered = box.covers(node.bounds)
+  prove if is_covered { numbers.size == node.count - removed.size } by {
+    selection.all_if_covered(node, removed, box)
+  }
+
   if is_covered and index >= node.count - removed.size { return :passed(node.count - removed.size) }
 
   if node.halves() is some(halves) {
     middle = removals.rank(removed, halves.upper.first)
+    proof selection.by_halves(node, halves, removed, middle, box)
     lower = find(halves.lower, removed[..middle], box, index)
     :passed(in_lower) = lower else return lower
     upper = find(halves.upper, removed[middle..], box, index - in_lower)
@@ -26,12 +49,20 @@ pub fn find<n>(node: Node<n>, removed: [Int], box: Bounds<n>, index: Int) -> Out
 
   // A single cell may hold too many points to step through.
   if is_covered {
-    return :found(node.point(removals.nth_kept(removed, node.first, index)))
+    number = removals.nth_kept(removed, node.first, index)
+    proof selection.covered_below(node, removed, box, number, number - node.first - index)
+    proof selection.index_of(node, removed, box, number)
+    return :found(node.point(number))
   }
 
   var passed = 0
   for number in node.first..node.end() {
+    invariant passed <= index
+    invariant passed
+      == range_list(node.first, number).count(other => is_selected(node, removed, box, other))
+
     if not node.places_in(number, box) or removals.has(removed, number) { continue }
+    proof selection.index_of(node, removed, box, number)
     if passed == index { return :found(node.point(number)) }
     passed += 1
   }

@@ -20,6 +20,15 @@ pub fn has(removed: [Int], number: Int) -> Bool {
 // Returns the number at this index among those from `first` on that aren't removed. None of the
 // removed numbers may be less than `first`.
 pub fn nth_kept(removed: [Int], first: Int, index: Int) -> Int {
+  spec skipped = result - first - index
+
+  claim 0 <= skipped <= removed.size
+  claim if is_ascending(removed) {
+    every at, number in removed {
+      if at < skipped { number < result } else { number > result }
+    }
+  }
+
   first + index + removed.size.partition_point(at => removed[at] - at <= first + index)
 }
 

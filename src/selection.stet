@@ -86,3 +86,44 @@ pub proof fn by_halves<n>(
     number => is_selected(halves.upper, removed[middle..], box, number),
   )
 }
+
+// In a covered node, all that's missing below `end` is the removed numbers there.
+pub proof fn covered_below<n>(
+  node: Node<n>,
+  removed: [Int],
+  box: Bounds<n>,
+  end: Int,
+  skipped: Int,
+) {
+  require box.covers(node.bounds), removals.fit(removed, node.first, node.first + node.count)
+  require node.first <= end <= node.first + node.count, 0 <= skipped <= removed.size
+  require every at, number in removed { (at < skipped) == (number < end) }
+
+  claim range_list(node.first, end).count(number => is_selected(node, removed, box, number))
+    == end - node.first - skipped
+
+  less_the_removed(node, removed[..skipped], box, end)
+  prove every number in node.first..end { box.has(node.position_of(number)) }
+  count_same(
+    range_list(node.first, end),
+    number => is_selected(node, removed, box, number),
+    number => is_selected(node, removed[..skipped], box, number),
+  )
+}
+
+// A selected point's index is the count of those that are selected below it.
+pub proof fn index_of<n>(node: Node<n>, removed: [Int], box: Bounds<n>, number: Int) {
+  require node.first <= number < node.first + node.count, is_selected(node, removed, box, number)
+
+  spec index = range_list(node.first, number).count(other => is_selected(node, removed, box, other))
+
+  claim index < selected(node, removed, box).size and selected(node, removed, box)[index] == number
+
+  end = node.first + node.count
+  range_list_join(node.first, number + 1, end)
+  filter_join(
+    range_list(node.first, number + 1),
+    range_list(number + 1, end),
+    other => is_selected(node, removed, box, other),
+  )
+}
