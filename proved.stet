@@ -1,6 +1,6 @@
 // Laws about several calls. This file is only here for its proofs, and users can't import it.
 
-import ./scatter { Bounds, Scatter }
+import ./scatter { Bounds, Point, Scatter }
 
 // The counts of disjoint boxes add up to the count of their union.
 pub fn counts_add_up<n>(points: Scatter<n>, parts: [Bounds<n>], whole: Bounds<n>) -> Bool {
@@ -22,6 +22,22 @@ pub fn counts_add_up<n>(points: Scatter<n>, parts: [Bounds<n>], whole: Bounds<n>
   counts.sum() == points.count(whole)
 }
 
+// A listing is as long as its box's count, and has the same point at each index as `nth`.
+pub fn list_of<n>(points: Scatter<n>, box: Bounds<n>) -> List<Point<n>> {
+  claim if points.count(box) returns count { result.size == count }
+  claim every index, point in result {
+    if points.nth(box, index) returns found { found == point }
+  }
+
+  claim every point in result {
+    box.has(point.position)
+      and points.has(point.number)
+      and if points.position(point.number) returns position { position == point.position }
+  }
+
+  points.points(box).list()
+}
+
 // Generic code is proved only for the sizes that something calls it with.
 pub fn on_a_line(points: Scatter<1>, parts: [Bounds<1>], whole: Bounds<1>) {
   use_all(points, parts, whole)
@@ -38,6 +54,7 @@ pub fn in_space(points: Scatter<3>, parts: [Bounds<3>], whole: Bounds<3>) {
 fn use_all<n>(points: Scatter<n>, parts: [Bounds<n>], whole: Bounds<n>) {
   _ = counts_add_up(points, parts, whole)
   _ = points.nth(whole, 0)
+  _ = list_of(points, whole)
 }
 
 // Whether each cell of the whole is in just one of the parts, and no other cell is in any.

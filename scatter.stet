@@ -109,6 +109,10 @@ pub fn Scatter.count(self, box: Bounds<n>) -> Int {
 // may hold any number of them. To resume a listing, pass the number after the last one that you
 // saw.
 pub fn Scatter.points(self, box: Bounds<n>, first: Int = 0) -> Listing<n> {
+  claim result.remaining().map(point => point.number) == @numbers_from(box, max(first, 0))
+  claim every point in result.remaining() { point.position == @position_of(point.number) }
+
+  proof listing.are_selected(@root, @removed, box, max(first, 0))
   listing.start(@root, @removed, box, first)
 }
 
@@ -162,8 +166,11 @@ pub fn Scatter.restore(edit self, number: Int) -> Bool {
 pub spec fn Scatter.position_of(self, number: Int) -> [Int; n] { @root.position_of(number) }
 
 // The numbers of the points that are in a box and haven't been removed, in order.
-pub spec fn Scatter.numbers_in(self, box: Bounds<n>) -> [Int] {
-  range_list(0, @total())
+pub spec fn Scatter.numbers_in(self, box: Bounds<n>) -> [Int] { @numbers_from(box, 0) }
+
+// The same, leaving out those below `first`.
+pub spec fn Scatter.numbers_from(self, box: Bounds<n>, first: Int) -> [Int] {
+  range_list(first, @total())
     .filter(number => box.has(@position_of(number)) and not @removed.has(number))
 }
 

@@ -1,44 +1,135 @@
 // Lists the points in a box, working each one out only when it's asked for.
 
 import ./bounds { Bounds }
-import ./node { Node, Point }
+import ./node { Halves, Node, Point }
 import ./removals
+import ./selection { is_selected }
+
+// A node's points from the number `first` on.
+type Stretch<n> { node: Node<n>, first: Int }
+  claim @node.first <= @first
 
 // An iterator over the points in a box, in order of number.
 pub type Listing<n> {
   box: Bounds<n>,
   removed: [Int],
-  // The lowest number that's still to be tried.
-  number: Int,
-  // The nodes that hold the rest of the numbers, with the lowest on top.
-  pending: List<Node<n>>,
+  // What's still to be searched, with the lowest numbers last.
+  pending: List<Stretch<n>>,
 }
+  claim removals.is_ascending(@removed)
 
 pub fn start<n>(root: Node<n>, removed: [Int], box: Bounds<n>, first: Int) -> Listing<n> {
-  Listing { box, removed, number: max(first, root.first), pending: [root] }
+  proved require removals.is_ascending(removed)
+
+  claim result.remaining() == points_from(root, removed, box, max(first, root.first))
+
+  Listing { box, removed, pending: [Stretch { node: root, first: max(first, root.first) }] }
 }
 
 pub Listing<n> is Iterator {
   fn next(edit self) -> Point<n>? {
-    while @pending.pop() is some(node) {
-      if @number >= node.end() or not @box.overlaps(node.bounds) {
-        @number = max(@number, node.end())
-      } else if node.halves() is some(halves) {
-        @pending.push(halves.upper)
-        @pending.push(halves.lower)
-      } else {
-        while @number < node.end() {
-          number = @number
-          @number += 1
-          if node.places_in(number, @box) and not removals.has(@removed, number) {
-            point = node.point(number)
-            @pending.push(node)
-            return point
-          }
+    claim if result is some(point) {
+      (old self).remaining() == [point] + @remaining()
+    } else {
+      (old self).remaining().size == 0 and @remaining().size == 0
+    }
+
+    loop {
+      invariant @remaining() == (old self).remaining()
+
+      Stretch { node, first } = try @pending.pop()
+      if first >= node.end() or not @box.overlaps(node.bounds) {
+        proof none_if_apart(node, @removed, @box, first)
+        continue
+      }
+
+      if node.halves() is some(halves) {
+        proof by_halves(node, halves, @removed, @box, first)
+        @pending.push(Stretch { node: halves.upper, first: max(first, halves.upper.first) })
+        @pending.push(Stretch { node: halves.lower, first })
+        continue
+      }
+
+      for number in first..node.end() {
+        invariant points_from(node, @removed, @box, number)
+          == points_from(node, @removed, @box, first)
+
+        if node.places_in(number, @box) and not removals.has(@removed, number) {
+          point = node.point(number)
+          @pending.push(Stretch { node, first: number + 1 })
+          return point
         }
       }
     }
+  }
+}
 
-    none
+// The claims are written in terms of these definitions, which are never compiled.
+
+// The points that it has yet to give.
+pub spec fn Listing.remaining(self) -> [Point<n>] { points_pending(@pending, @removed, @box) }
+
+spec fn points_pending<n>(pending: [Stretch<n>], removed: [Int], box: Bounds<n>) -> [Point<n>] {
+  top = pending.last() else return []
+  points_from(top.node, removed, box, top.first)
+    + points_pending(pending[..pending.size - 1], removed, box)
+}
+
+// A node's selected points, from the number `first` on.
+pub spec fn points_from<n>(
+  node: Node<n>,
+  removed: [Int],
+  box: Bounds<n>,
+  first: Int,
+) -> [Point<n>] {
+  decreases node.first + node.count - first
+
+  if first < node.first or first >= node.first + node.count { return [] }
+  rest = points_from(node, removed, box, first + 1)
+  if not is_selected(node, removed, box, first) { return rest }
+  [Point { number: first, position: node.position_of(first) }] + rest
+}
+
+proof fn none_if_apart<n>(node: Node<n>, removed: [Int], box: Bounds<n>, first: Int) {
+  require first >= node.first + node.count or not box.overlaps(node.bounds)
+
+  claim points_from(node, removed, box, first).size == 0
+  decreases node.first + node.count - first
+
+  if first < node.first + node.count { none_if_apart(node, removed, box, first + 1) }
+}
+
+proof fn by_halves<n>(
+  node: Node<n>,
+  halves: Halves<n>,
+  removed: [Int],
+  box: Bounds<n>,
+  first: Int,
+) {
+  require node.halves() is some(actual) and identical(actual, halves), node.first <= first
+
+  claim points_from(node, removed, box, first)
+    == points_from(halves.lower, removed, box, first)
+      + points_from(halves.upper, removed, box, max(first, halves.upper.first))
+  decreases node.first + node.count - first
+
+  if first < node.first + node.count { by_halves(node, halves, removed, box, first + 1) }
+}
+
+// The points are those of the selected numbers, each at its own position.
+pub proof fn are_selected<n>(node: Node<n>, removed: [Int], box: Bounds<n>, first: Int) {
+  require node.first <= first
+
+  spec points = points_from(node, removed, box, first)
+
+  claim points.map(point => point.number) == range_list(first, node.first + node.count)
+    .filter(number => is_selected(node, removed, box, number))
+  claim every point in points { point.position == node.position_of(point.number) }
+
+  decreases node.first + node.count - first
+
+  if first < node.first + node.count {
+    are_selected(node, removed, box, first + 1)
+    range_list_join(first, first + 1, node.first + node.count)
   }
 }
