@@ -1,6 +1,6 @@
 // Laws about several calls. This file is only here for its proofs, and users can't import it.
 
-import ./scatter { Bounds, Point, Scatter }
+import ./scatter { Bounds, Point, Region, Scatter }
 
 // The counts of disjoint boxes add up to the count of their union.
 pub fn counts_add_up<n>(points: Scatter<n>, parts: [Bounds<n>], whole: Bounds<n>) -> Bool {
@@ -39,22 +39,15 @@ pub fn list_of<n>(points: Scatter<n>, box: Bounds<n>) -> List<Point<n>> {
 }
 
 // Generic code is proved only for the sizes that something calls it with.
-pub fn on_a_line(points: Scatter<1>, parts: [Bounds<1>], whole: Bounds<1>) {
-  use_all(points, parts, whole)
-}
+pub fn on_a_line(grid: Bounds<1>, regions: [Region<1>]) { call_everything(grid, regions) }
+pub fn on_a_plane(grid: Bounds<2>, regions: [Region<2>]) { call_everything(grid, regions) }
+pub fn in_space(grid: Bounds<3>, regions: [Region<3>]) { call_everything(grid, regions) }
 
-pub fn on_a_plane(points: Scatter<2>, parts: [Bounds<2>], whole: Bounds<2>) {
-  use_all(points, parts, whole)
-}
-
-pub fn in_space(points: Scatter<3>, parts: [Bounds<3>], whole: Bounds<3>) {
-  use_all(points, parts, whole)
-}
-
-fn use_all<n>(points: Scatter<n>, parts: [Bounds<n>], whole: Bounds<n>) {
-  _ = counts_add_up(points, parts, whole)
-  _ = points.nth(whole, 0)
-  _ = list_of(points, whole)
+fn call_everything<n>(grid: Bounds<n>, regions: [Region<n>]) {
+  var points = Scatter.new(0, grid, 1, regions)
+  _ = (points.remove(0), points.restore(0))
+  _ = (points.position(0), points.nth(grid, 0), points.nearest(grid.low))
+  _ = (counts_add_up(points, [grid], grid), list_of(points, grid))
 }
 
 // Whether each cell of the whole is in just one of the parts, and no other cell is in any.

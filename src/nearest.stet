@@ -1,18 +1,13 @@
 // Finds the points nearest to a position. It searches the nearer half of each node first, and skips
 // any node that's too far away to improve on what it has.
 
-import ./bounds { Bounds }
+import ./distance { Distance }
 import ./node { Node, Point }
 import ./removals
-
-// The square of a distance, as `high * 2^64 + low`. Across a wide grid it's too large for an i128,
-// and a float would round different distances to the same one.
-data Distance { high: i128, low: u64 }
 
 // Points are ranked by distance, and then by number.
 data Rank { distance: Distance, number: Int }
 
-Distance is Ordered
 Rank is Ordered
 
 data Candidate<n> { rank: Rank, position: [Int; n] }
@@ -33,12 +28,13 @@ pub fn find<n>(root: Node<n>, removed: [Int], target: [Int; n], limit: Int) -> L
 // `removed` has the numbers that were removed from this node, and no others.
 fn Search.visit(edit self, node: Node<n>, removed: [Int]) {
   if node.count == removed.size { return }
-  least = distance_to(node.bounds, @target)
+  least = distance.to_box(node.bounds, @target)
   if not @wants(Rank { distance: least, number: node.first }) { return }
 
   if node.halves() is some(halves) {
     middle = removals.rank(removed, halves.upper.first)
-    if distance_to(halves.upper.bounds, @target) < distance_to(halves.lower.bounds, @target) {
+    if distance.to_box(halves.upper.bounds, @target)
+        < distance.to_box(halves.lower.bounds, @target) {
       @visit(halves.upper, removed[middle..])
       @visit(halves.lower, removed[..middle])
     } else {
@@ -62,31 +58,10 @@ fn Search.wants(self, rank: Rank) -> Bool {
 }
 
 fn Search.offer(edit self, point: Point<n>) {
-  rank = Rank { distance: distance(point.position, @target), number: point.number }
+  rank = Rank { distance: distance.between(point.position, @target), number: point.number }
   if not @wants(rank) { return }
   if @best.size == @limit { @best.pop(is_worse) }
   @best.push(Candidate { rank, position: point.position }, is_worse)
 }
 
 fn is_worse<n>(one: Candidate<n>, other: Candidate<n>) -> Bool { other.rank < one.rank }
-
-// Returns the distance to the nearest cell of a box that isn't empty.
-fn distance_to<n>(box: Bounds<n>, target: [Int; n]) -> Distance {
-  var cell = target
-  for axis in 0..n {
-    cell[axis] = target[axis].clamp(box.low[axis], box.high[axis] - 1)
-  }
-
-  distance(cell, target)
-}
-
-fn distance<n>(one: [Int; n], other: [Int; n]) -> Distance {
-  var high: i128 = 0, low: i128 = 0
-  for axis in 0..n {
-    gap = u64((i128(one[axis]) - other[axis]).abs())
-    high += gap.mul_high(gap)
-    low += gap *% gap
-  }
-
-  Distance { high: high + (low >> 64), low: u64.wrap(low) }
-}

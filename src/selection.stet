@@ -104,6 +104,10 @@ pub proof fn covered_below<n>(
 
   less_the_removed(node, removed[..skipped], box, end)
   prove every number in node.first..end { box.has(node.position_of(number)) }
+  prove every number in removed[..skipped] { box.has(node.position_of(number)) }
+  prove removed[..skipped].count(number => box.has(node.position_of(number))) == skipped
+  prove range_list(node.first, end).count(number => box.has(node.position_of(number)))
+    == end - node.first
   count_same(
     range_list(node.first, end),
     number => is_selected(node, removed, box, number),
