@@ -47,6 +47,8 @@ fn call_everything<n>(grid: Bounds<n>, regions: [Region<n>]) {
   var points = Scatter.new(0, grid, 1, regions)
   _ = (points.remove(0), points.restore(0))
   _ = (points.position(0), points.nth(grid, 0), points.nearest(grid.low))
+  var listing = points.points(grid)
+  _ = listing.next()
   _ = (counts_add_up(points, [grid], grid), list_of(points, grid))
 }
 

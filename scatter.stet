@@ -135,6 +135,24 @@ pub fn Scatter.nth(self, box: Bounds<n>, index: Int) -> Point<n>? {
 // there are fewer. The nearest is first, and a tie goes to the lower number. The position may be
 // off the grid.
 pub fn Scatter.nearest(self, target: [Int; n], limit: Count = 1) -> List<Point<n>> {
+  claim result.size <= limit
+  claim every point in result {
+    @has(point.number) and point.position == @position_of(point.number)
+  }
+
+  claim every later in 0..result.size {
+    every earlier in 0..later {
+      @is_nearer(target, result[earlier].number, result[later].number)
+    }
+  }
+
+  // A point is only left out if there are enough nearer ones.
+  claim every number in 0..@total() {
+    if @has(number) and not result.any(point => point.number == number) {
+      result.size == limit and every point in result { @is_nearer(target, point.number, number) }
+    }
+  }
+
   nearest.find(@root, @removed, target, limit)
 }
 
@@ -172,6 +190,11 @@ pub spec fn Scatter.numbers_in(self, box: Bounds<n>) -> [Int] { @numbers_from(bo
 pub spec fn Scatter.numbers_from(self, box: Bounds<n>, first: Int) -> [Int] {
   range_list(first, @total())
     .filter(number => box.has(@position_of(number)) and not @removed.has(number))
+}
+
+// Whether one point is nearer to the target than another, or is as near and has a lower number.
+pub spec fn Scatter.is_nearer(self, target: [Int; n], one: Int, other: Int) -> Bool {
+  nearest.precedes(@root, target, one, other)
 }
 
 // Whether two scatters differ only in what has been removed.

@@ -58,8 +58,13 @@ fn main() {
   var stars = Scatter.new(2027, square(0.0, 0.0, 1.0), 1_000_000_000_000, galaxy_regions())
   print_map(stars)
   Console.print("Stars in all: {stars.count(stars.grid).with_commas()}")
-  Console.print("In the core: {stars.count(square(0.0, 0.0, 0.17)).with_commas()}")
+  core = square(0.0, 0.0, 0.17)
+  Console.print("In the core: {stars.count(core).with_commas()}")
   Console.print("In the black hole: {stars.count(square(0.0, 0.0, 0.068))}")
+
+  if stars.nth(core, 1_000_000) is some(star) {
+    Console.print("A million stars into the core: star {star.number} at {star.position}")
+  }
 
   ship = [cell(0.5), cell(0.25)]
   for star in stars.points(square(0.5, 0.25, 0.000_007)) {

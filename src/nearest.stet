@@ -4,6 +4,7 @@
 import ./distance { Distance }
 import ./node { Node, Point }
 import ./removals
+import ./selection
 
 // Points are ranked by distance, and then by number.
 data Rank { distance: Distance, number: Int }
@@ -16,25 +17,74 @@ data Candidate<n> { rank: Rank, position: [Int; n] }
 type Search<n> { target: [Int; n], limit: Int, best: Heap<Candidate<n>> }
 
 pub fn find<n>(root: Node<n>, removed: [Int], target: [Int; n], limit: Int) -> List<Point<n>> {
-  if limit <= 0 { return [] }
+  require limit >= 0
+  proved require removals.fit(removed, root.first, root.end())
+
+  claim result.size <= limit
+  claim every point in result {
+    is_kept(root, removed, point.number) and point.position == root.position_of(point.number)
+  }
+
+  claim every later in 0..result.size {
+    every earlier in 0..later {
+      precedes(root, target, result[earlier].number, result[later].number)
+    }
+  }
+
+  claim every number in root.first..root.end() {
+    removed.has(number)
+      or (any point in result { point.number == number })
+      or (result.size == limit
+        and every point in result { precedes(root, target, point.number, number) })
+  }
+
+  if limit == 0 { return [] }
 
   var search = Search { target, limit, best: Heap() }
   search.visit(root, removed)
-  search.best.unordered()
-    .sorted_by(candidate => candidate.rank)
-    .map(candidate => Point { number: candidate.rank.number, position: candidate.position })
+  ranked = search.best.unordered().sorted_by(candidate => candidate.rank)
+  prove every candidate in ranked { search.best.items().has(candidate) }
+  prove every candidate in search.best.items() { ranked.has(candidate) }
+  prove every candidate in ranked { candidate.is_from(root, removed, target) }
+  prove are_distinct(ranked)
+  prove every later in 0..ranked.size {
+    every earlier in 0..later { ranked[earlier].rank < ranked[later].rank }
+  }
+
+  ranked.map(candidate => Point { number: candidate.rank.number, position: candidate.position })
 }
 
 // `removed` has the numbers that were removed from this node, and no others.
 fn Search.visit(edit self, node: Node<n>, removed: [Int]) {
-  if node.count == removed.size { return }
+  proved require @is_valid(), removals.fit(removed, node.first, node.end())
+  proved require every candidate in @best.items() {
+    not (node.first <= candidate.rank.number < node.end())
+  }
+
+  claim @continues(old self)
+  claim every candidate in @best.items() {
+    (old self).best.items().has(candidate) or candidate.is_from(node, removed, @target)
+  }
+
+  claim every number in node.first..node.end() {
+    removed.has(number) or @has_settled(rank_of(node, @target, number))
+  }
+
+  decreases node.extent()
+
+  if node.count == removed.size {
+    proof selection.all_removed(node, removed)
+    return
+  }
+
   least = distance.to_box(node.bounds, @target)
+  prove every number in node.first..node.end() { least <= rank_of(node, @target, number).distance }
   if not @wants(Rank { distance: least, number: node.first }) { return }
 
   if node.halves() is some(halves) {
     middle = removals.rank(removed, halves.upper.first)
-    if distance.to_box(halves.upper.bounds, @target)
-        < distance.to_box(halves.lower.bounds, @target) {
+    proof selection.by_halves(node, halves, removed, middle, node.bounds)
+    if is_nearer(halves.upper, halves.lower, @target) {
       @visit(halves.upper, removed[middle..])
       @visit(halves.lower, removed[..middle])
     } else {
@@ -46,22 +96,122 @@ fn Search.visit(edit self, node: Node<n>, removed: [Int]) {
   }
 
   for number in node.first..node.end() {
+    invariant @continues(old self)
+    invariant every candidate in @best.items() {
+      (old self).best.items().has(candidate)
+        or (candidate.is_from(node, removed, @target) and candidate.rank.number < number)
+    }
+
+    invariant every done in node.first..number {
+      removed.has(done) or @has_settled(rank_of(node, @target, done))
+    }
+
     // A single cell may hold too many points to step through, but they all tie.
     if not @wants(Rank { distance: least, number }) { break }
-    if not removals.has(removed, number) { @offer(node.point(number)) }
+    if removals.has(removed, number) { continue }
+    position = node.point(number).position
+    @offer(Candidate {
+      rank: Rank { distance: distance.between(position, @target), number },
+      position,
+    })
   }
+}
+
+fn is_nearer<n>(one: Node<n>, other: Node<n>, target: [Int; n]) -> Bool {
+  one.count > 0
+    and other.count > 0
+    and distance.to_box(one.bounds, target) < distance.to_box(other.bounds, target)
 }
 
 // Whether a point of this rank would be among the best so far.
 fn Search.wants(self, rank: Rank) -> Bool {
+  proved require @is_valid()
+
+  claim if not result {
+    @best.size == @limit and every candidate in @best.items() { candidate.rank <= rank }
+  }
+
   @best.size < @limit or (@best.peek() is some(worst) and rank < worst.rank)
 }
 
-fn Search.offer(edit self, point: Point<n>) {
-  rank = Rank { distance: distance.between(point.position, @target), number: point.number }
-  if not @wants(rank) { return }
-  if @best.size == @limit { @best.pop(is_worse) }
-  @best.push(Candidate { rank, position: point.position }, is_worse)
+fn Search.offer(edit self, candidate: Candidate<n>) {
+  proved require @is_valid()
+  proved require every other in @best.items() { other.rank.number != candidate.rank.number }
+
+  claim @continues(old self) and @has_settled(candidate.rank)
+  claim every other in @best.items() { other == candidate or (old self).best.items().has(other) }
+
+  if not @wants(candidate.rank) { return }
+  spec before = @best.items()
+  if @best.size == @limit {
+    @best.pop(is_worse)
+    prove every other in before { other.rank <= before[0].rank }
+    prove every other in before { other == before[0] or @best.items().has(other) }
+    prove every other in @best.items() { before.has(other) and other.rank < before[0].rank }
+  }
+
+  spec kept = @best.items()
+  prove are_distinct(kept)
+  prove are_distinct(kept + [candidate])
+  @best.push(candidate, is_worse)
+  prove are_distinct(@best.items())
+  prove is_heap(@best.items(), is_worse)
+  prove every other in kept { @best.items().has(other) }
+  prove @best.items().has(candidate)
+  prove every other in @best.items() { other == candidate or kept.has(other) }
 }
 
 fn is_worse<n>(one: Candidate<n>, other: Candidate<n>) -> Bool { other.rank < one.rank }
+
+// The claims are written in terms of these definitions, which are never compiled.
+
+// Whether one point is nearer to the target than another, or is as near and has a lower number.
+pub spec fn precedes<n>(node: Node<n>, target: [Int; n], one: Int, other: Int) -> Bool {
+  near = distance.squared(node.position_of(one), target, n)
+  far = distance.squared(node.position_of(other), target, n)
+  near < far or (near == far and one < other)
+}
+
+pub spec fn is_kept<n>(node: Node<n>, removed: [Int], number: Int) -> Bool {
+  node.first <= number < node.first + node.count and not removed.has(number)
+}
+
+spec fn rank_of<n>(node: Node<n>, target: [Int; n], number: Int) -> Rank {
+  require node.first <= number < node.first + node.count
+
+  Rank { distance: distance.between(node.position_of(number), target), number }
+}
+
+spec fn Candidate.is_from(self, node: Node<n>, removed: [Int], target: [Int; n]) -> Bool {
+  is_kept(node, removed, @rank.number)
+    and @position == node.position_of(@rank.number)
+    and @rank == rank_of(node, target, @rank.number)
+}
+
+spec fn are_distinct<n>(candidates: [Candidate<n>]) -> Bool {
+  every later in 0..candidates.size {
+    every earlier in 0..later {
+      candidates[earlier].rank.number != candidates[later].rank.number
+    }
+  }
+}
+
+spec fn Search.is_valid(self) -> Bool {
+  @limit > 0
+    and @best.size <= @limit
+    and is_heap(@best.items(), is_worse)
+    and are_distinct(@best.items())
+}
+
+// Whether a point of this rank is among the best, or has been beaten by enough others.
+spec fn Search.has_settled(self, rank: Rank) -> Bool {
+  (any candidate in @best.items() { candidate.rank == rank })
+    or (@best.size == @limit and every candidate in @best.items() { candidate.rank < rank })
+}
+
+// Whether this is a later state of the same search, in which what was settled still is.
+spec fn Search.continues(self, earlier: Search<n>) -> Bool {
+  @is_valid() and @target == earlier.target and @limit == earlier.limit and every rank: Rank {
+    if earlier.has_settled(rank) { @has_settled(rank) }
+  }
+}

@@ -131,3 +131,17 @@ pub proof fn index_of<n>(node: Node<n>, removed: [Int], box: Bounds<n>, number: 
     other => is_selected(node, removed, box, other),
   )
 }
+
+// If as many numbers have been removed as a node has, that's all of them.
+pub proof fn all_removed<n>(node: Node<n>, removed: [Int]) {
+  require removals.fit(removed, node.first, node.first + node.count), removed.size == node.count
+
+  claim every number in node.first..node.first + node.count { removed.has(number) }
+
+  all_if_covered(node, removed, node.bounds)
+  prove every number in node.first..node.first + node.count { removed.has(number) } by {
+    if is_selected(node, removed, node.bounds, number) {
+      index_of(node, removed, node.bounds, number)
+    }
+  }
+}
