@@ -30,8 +30,6 @@ pub fn Bounds.cut(self, axis: Int, at: Int) -> (Bounds<n>, Bounds<n>) {
   var lower = self, upper = self
   lower.high[axis] = at
   upper.low[axis] = at
-  proof narrowing(self, lower, axis, n)
-  proof narrowing(self, upper, axis, n)
   (lower, upper)
 }
 
@@ -51,23 +49,6 @@ pub spec fn Bounds.girth(self, axes: Int) -> Int {
   } else {
     @girth(axes - 1) + max(0, @high[axes - 1] - @low[axes - 1])
   }
-}
-
-proof fn narrowing<n>(wide: Bounds<n>, narrow: Bounds<n>, axis: Int, axes: Int) {
-  require 0 <= axis < n, 0 <= axes <= n
-  require every other in 0..n {
-    other == axis
-      or (wide.low[other] == narrow.low[other] and wide.high[other] == narrow.high[other])
-  }
-
-  claim wide.girth(axes) - narrow.girth(axes)
-    == if axis >= axes {
-      0
-    } else {
-      max(0, wide.high[axis] - wide.low[axis]) - max(0, narrow.high[axis] - narrow.low[axis])
-    }
-
-  if axes > 0 { narrowing(wide, narrow, axis, axes - 1) }
 }
 
 pub proof fn covering<n>(outer: Bounds<n>, inner: Bounds<n>, axes: Int) {

@@ -14,7 +14,6 @@ pub fn between<n>(one: [Int; n], other: [Int; n]) -> Distance {
 
   var high: i128 = 0, low: i128 = 0
   for axis in 0..n {
-    invariant 0 <= high <= axis * (1 << 64) and 0 <= low <= axis * (1 << 64)
     invariant high * (1 << 64) + low == squared(one, other, axis)
 
     gap = u64((i128(one[axis]) - other[axis]).abs())

@@ -57,7 +57,6 @@ pub fn find<n>(node: Node<n>, removed: [Int], box: Bounds<n>, index: Int) -> Out
 
   var passed = 0
   for number in node.first..node.end() {
-    invariant passed <= index
     invariant passed
       == range_list(node.first, number).count(other => is_selected(node, removed, box, other))
 

@@ -43,13 +43,7 @@ pub fn find<n>(root: Node<n>, removed: [Int], target: [Int; n], limit: Int) -> L
   var search = Search { target, limit, best: Heap() }
   search.visit(root, removed)
   ranked = search.best.unordered().sorted_by(candidate => candidate.rank)
-  prove every candidate in ranked { search.best.items().has(candidate) }
-  prove every candidate in search.best.items() { ranked.has(candidate) }
   prove every candidate in ranked { candidate.is_from(root, removed, target) }
-  prove are_distinct(ranked)
-  prove every later in 0..ranked.size {
-    every earlier in 0..later { ranked[earlier].rank < ranked[later].rank }
-  }
 
   ranked.map(candidate => Point { number: candidate.rank.number, position: candidate.position })
 }
@@ -78,12 +72,13 @@ fn Search.visit(edit self, node: Node<n>, removed: [Int]) {
   }
 
   least = distance.to_box(node.bounds, @target)
+
+  // None of the node's points ranks ahead of this distance and its first number.
   prove every number in node.first..node.end() { least <= rank_of(node, @target, number).distance }
   if not @wants(Rank { distance: least, number: node.first }) { return }
 
   if node.halves() is some(halves) {
     middle = removals.rank(removed, halves.upper.first)
-    proof selection.by_halves(node, halves, removed, middle, node.bounds)
     if is_nearer(halves.upper, halves.lower, @target) {
       @visit(halves.upper, removed[middle..])
       @visit(halves.lower, removed[..middle])
@@ -96,7 +91,6 @@ fn Search.visit(edit self, node: Node<n>, removed: [Int]) {
   }
 
   for number in node.first..node.end() {
-    invariant @continues(old self)
     invariant every candidate in @best.items() {
       (old self).best.items().has(candidate)
         or (candidate.is_from(node, removed, @target) and candidate.rank.number < number)
@@ -145,13 +139,10 @@ fn Search.offer(edit self, candidate: Candidate<n>) {
   spec before = @best.items()
   if @best.size == @limit {
     @best.pop(is_worse)
-    prove every other in before { other.rank <= before[0].rank }
-    prove every other in before { other == before[0] or @best.items().has(other) }
     prove every other in @best.items() { before.has(other) and other.rank < before[0].rank }
   }
 
   spec kept = @best.items()
-  prove are_distinct(kept)
   prove are_distinct(kept + [candidate])
   @best.push(candidate, is_worse)
   prove are_distinct(@best.items())

@@ -60,7 +60,10 @@ pub fn Node.halves(self) -> Halves<n>? {
   }
 
   if @stored is some(halves) {
+    // Each half has fewer points and no wider a box, so its extent is smaller.
     proof covering(@bounds, halves.lower.bounds, n)
+
+    // The same goes for the other.
     proof covering(@bounds, halves.upper.bounds, n)
     return halves.value
   }

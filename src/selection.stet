@@ -19,11 +19,6 @@ pub proof fn none_if_apart<n>(node: Node<n>, removed: [Int], box: Bounds<n>) {
   require not box.overlaps(node.bounds)
 
   claim selected(node, removed, box).size == 0
-
-  filter_none(
-    range_list(node.first, node.first + node.count),
-    number => is_selected(node, removed, box, number),
-  )
 }
 
 pub proof fn all_if_covered<n>(node: Node<n>, removed: [Int], box: Bounds<n>) {
@@ -74,7 +69,6 @@ pub proof fn by_halves<n>(
   lower = range_list(node.first, halves.upper.first)
   upper = range_list(halves.upper.first, node.first + node.count)
   range_list_join(node.first, halves.upper.first, node.first + node.count)
-  filter_join(lower, upper, number => is_selected(node, removed, box, number))
   filter_same(
     lower,
     number => is_selected(node, removed, box, number),
@@ -104,10 +98,7 @@ pub proof fn covered_below<n>(
 
   less_the_removed(node, removed[..skipped], box, end)
   prove every number in node.first..end { box.has(node.position_of(number)) }
-  prove every number in removed[..skipped] { box.has(node.position_of(number)) }
   prove removed[..skipped].count(number => box.has(node.position_of(number))) == skipped
-  prove range_list(node.first, end).count(number => box.has(node.position_of(number)))
-    == end - node.first
   count_same(
     range_list(node.first, end),
     number => is_selected(node, removed, box, number),
@@ -125,11 +116,6 @@ pub proof fn index_of<n>(node: Node<n>, removed: [Int], box: Bounds<n>, number: 
 
   end = node.first + node.count
   range_list_join(node.first, number + 1, end)
-  filter_join(
-    range_list(node.first, number + 1),
-    range_list(number + 1, end),
-    other => is_selected(node, removed, box, other),
-  )
 }
 
 // If as many numbers have been removed as a node has, that's all of them.
