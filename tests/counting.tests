@@ -1,6 +1,6 @@
 import scatter { Bounds, Scatter }
 import ./model { Corners, World }
-import ./statistics { is_even }
+import ./statistics { is_even, is_good_fit }
 
 fn counts_like_the_model<n>(world: World<n>, boxes: [Corners<n>]) -> Bool {
   points = world.scatter()
@@ -52,4 +52,23 @@ test "a trillion points in a few cells are counted without visiting them" {
   points = Scatter.new(4, Bounds { low: [0], high: [7] }, 1_000_000_000_000)
   cells = List.filled_by(7, x => points.count(Bounds { low: [x], high: [x + 1] }))
   expect cells.sum() == 1_000_000_000_000 and is_even(cells)
+}
+
+// Points that clumped together, or kept apart, would have the right mean and the wrong spread.
+test "from seed to seed, a box's count varies as it would for independent points" {
+  var tallies = [0; 13]
+  for seed in 0..5000 {
+    points = Scatter.new(seed, Bounds { low: [0, 0], high: [1001, 999] }, 600)
+    tallies[min(points.count(Bounds { low: [450, 400], high: [550, 500] }), 12)] += 1
+  }
+
+  chance = 100.0 * 100.0 / (1001.0 * 999.0)
+  var expected = List<F64>(), share = 5000.0 * (1.0 - chance).powi(600)
+  for count in 0..12 {
+    expected.push(share)
+    share *= F64(600 - count) / F64(count + 1) * chance / (1.0 - chance)
+  }
+
+  expected.push(5000.0 - expected.sum())
+  expect is_good_fit(tallies, expected)
 }
