@@ -7,9 +7,9 @@ import ./selection { selected }
 
 // `removed` has the numbers that were removed from this node, and no others.
 pub fn count<n>(node: Node<n>, removed: [Int], box: Bounds<n>) -> Int {
-  proved require removals.fit(removed, node.first, node.end())
+  spec is_fit = removals.fit(removed, node.first, node.end())
 
-  claim result == selected(node, removed, box).size
+  claim if is_fit { result == selected(node, removed, box).size }
   decreases node.extent()
 
   if not box.overlaps(node.bounds) {
@@ -18,13 +18,13 @@ pub fn count<n>(node: Node<n>, removed: [Int], box: Bounds<n>) -> Int {
   }
 
   if box.covers(node.bounds) {
-    proof selection.all_if_covered(node, removed, box)
+    proof if is_fit { selection.all_if_covered(node, removed, box) }
     return node.count - removed.size
   }
 
   if node.halves() is some(halves) {
     middle = removals.rank(removed, halves.upper.first)
-    proof selection.by_halves(node, halves, removed, middle, box)
+    proof if is_fit { selection.by_halves(node, halves, removed, middle, box) }
     return count(halves.lower, removed[..middle], box) + count(halves.upper, removed[middle..], box)
   }
 
@@ -44,6 +44,6 @@ pub fn count<n>(node: Node<n>, removed: [Int], box: Bounds<n>) -> Int {
     found -= Int(node.places_in(number, box))
   }
 
-  proof selection.less_the_removed(node, removed, box, node.end())
+  proof if is_fit { selection.less_the_removed(node, removed, box, node.end()) }
   found
 }

@@ -11,12 +11,11 @@ pub type Outcome<n> = found(Point<n>) | passed(Int)
 // `removed` has the numbers that were removed from this node, and no others.
 pub fn find<n>(node: Node<n>, removed: [Int], box: Bounds<n>, index: Int) -> Outcome<n> {
   require index >= 0
-  proved require removals.fit(removed, node.first, node.end())
-
+  spec is_fit = removals.fit(removed, node.first, node.end())
   spec numbers = selected(node, removed, box)
 
-  claim if result is :passed(count) { count == numbers.size and count <= index }
-  claim if result is :found(point) {
+  claim if is_fit and result is :passed(count) { count == numbers.size and count <= index }
+  claim if is_fit and result is :found(point) {
     index < numbers.size
       and point.number == numbers[index]
       and node.first <= point.number < node.end()
@@ -31,7 +30,7 @@ pub fn find<n>(node: Node<n>, removed: [Int], box: Bounds<n>, index: Int) -> Out
   }
 
   is_covered = box.covers(node.bounds)
-  prove if is_covered { numbers.size == node.count - removed.size } by {
+  prove if is_fit and is_covered { numbers.size == node.count - removed.size } by {
     selection.all_if_covered(node, removed, box)
   }
 
@@ -39,7 +38,7 @@ pub fn find<n>(node: Node<n>, removed: [Int], box: Bounds<n>, index: Int) -> Out
 
   if node.halves() is some(halves) {
     middle = removals.rank(removed, halves.upper.first)
-    proof selection.by_halves(node, halves, removed, middle, box)
+    proof if is_fit { selection.by_halves(node, halves, removed, middle, box) }
     lower = find(halves.lower, removed[..middle], box, index)
     :passed(in_lower) = lower else return lower
     upper = find(halves.upper, removed[middle..], box, index - in_lower)
@@ -50,18 +49,23 @@ pub fn find<n>(node: Node<n>, removed: [Int], box: Bounds<n>, index: Int) -> Out
   // A single cell may hold too many points to step through.
   if is_covered {
     number = removals.nth_kept(removed, node.first, index)
-    proof selection.covered_below(node, removed, box, number, number - node.first - index)
-    proof selection.index_of(node, removed, box, number)
+    proof if is_fit {
+      selection.covered_below(node, removed, box, number, number - node.first - index)
+      selection.index_of(node, removed, box, number)
+    }
+
     return :found(node.point(number))
   }
 
   var passed = 0
   for number in node.first..node.end() {
-    invariant passed
-      == range_list(node.first, number).count(other => is_selected(node, removed, box, other))
+    invariant if is_fit {
+      passed
+        == range_list(node.first, number).count(other => is_selected(node, removed, box, other))
+    }
 
     if not node.places_in(number, box) or removals.has(removed, number) { continue }
-    proof selection.index_of(node, removed, box, number)
+    proof if is_fit { selection.index_of(node, removed, box, number) }
     if passed == index { return :found(node.point(number)) }
     passed += 1
   }

@@ -18,24 +18,30 @@ type Search<n> { target: [Int; n], limit: Int, best: Heap<Candidate<n>> }
 
 pub fn find<n>(root: Node<n>, removed: [Int], target: [Int; n], limit: Int) -> List<Point<n>> {
   require limit >= 0
-  proved require removals.fit(removed, root.first, root.end())
 
-  claim result.size <= limit
-  claim every point in result {
-    is_kept(root, removed, point.number) and point.position == root.position_of(point.number)
-  }
+  spec is_fit = removals.fit(removed, root.first, root.end())
 
-  claim every later in 0..result.size {
-    every earlier in 0..later {
-      precedes(root, target, result[earlier].number, result[later].number)
+  claim if is_fit {
+    result.size <= limit and every point in result {
+      is_kept(root, removed, point.number) and point.position == root.position_of(point.number)
     }
   }
 
-  claim every number in root.first..root.end() {
-    removed.has(number)
-      or (any point in result { point.number == number })
-      or (result.size == limit
-        and every point in result { precedes(root, target, point.number, number) })
+  claim if is_fit {
+    every later in 0..result.size {
+      every earlier in 0..later {
+        precedes(root, target, result[earlier].number, result[later].number)
+      }
+    }
+  }
+
+  claim if is_fit {
+    every number in root.first..root.end() {
+      removed.has(number)
+        or (any point in result { point.number == number })
+        or (result.size == limit
+          and every point in result { precedes(root, target, point.number, number) })
+    }
   }
 
   if limit == 0 { return [] }
@@ -43,31 +49,38 @@ pub fn find<n>(root: Node<n>, removed: [Int], target: [Int; n], limit: Int) -> L
   var search = Search { target, limit, best: Heap() }
   search.visit(root, removed)
   ranked = search.best.unordered().sorted_by(candidate => candidate.rank)
-  prove every candidate in ranked { candidate.is_from(root, removed, target) }
+  prove if is_fit {
+    every candidate in ranked { candidate.is_from(root, removed, target) }
+  }
 
   ranked.map(candidate => Point { number: candidate.rank.number, position: candidate.position })
 }
 
 // `removed` has the numbers that were removed from this node, and no others.
 fn Search.visit(edit self, node: Node<n>, removed: [Int]) {
-  proved require @is_valid(), removals.fit(removed, node.first, node.end())
-  proved require every candidate in @best.items() {
-    not (node.first <= candidate.rank.number < node.end())
+  spec is_ready = (old self).is_valid()
+    and removals.fit(removed, node.first, node.end())
+    and every candidate in (old self).best.items() {
+      not (node.first <= candidate.rank.number < node.end())
+    }
+
+  claim if is_ready { @continues(old self) }
+  claim if is_ready {
+    every candidate in @best.items() {
+      (old self).best.items().has(candidate) or candidate.is_from(node, removed, @target)
+    }
   }
 
-  claim @continues(old self)
-  claim every candidate in @best.items() {
-    (old self).best.items().has(candidate) or candidate.is_from(node, removed, @target)
-  }
-
-  claim every number in node.first..node.end() {
-    removed.has(number) or @has_settled(rank_of(node, @target, number))
+  claim if is_ready {
+    every number in node.first..node.end() {
+      removed.has(number) or @has_settled(rank_of(node, @target, number))
+    }
   }
 
   decreases node.extent()
 
   if node.count == removed.size {
-    proof selection.all_removed(node, removed)
+    proof if is_ready { selection.all_removed(node, removed) }
     return
   }
 
@@ -91,13 +104,18 @@ fn Search.visit(edit self, node: Node<n>, removed: [Int]) {
   }
 
   for number in node.first..node.end() {
-    invariant every candidate in @best.items() {
-      (old self).best.items().has(candidate)
-        or (candidate.is_from(node, removed, @target) and candidate.rank.number < number)
+    invariant if is_ready { @continues(old self) }
+    invariant if is_ready {
+      every candidate in @best.items() {
+        (old self).best.items().has(candidate)
+          or (candidate.is_from(node, removed, @target) and candidate.rank.number < number)
+      }
     }
 
-    invariant every done in node.first..number {
-      removed.has(done) or @has_settled(rank_of(node, @target, done))
+    invariant if is_ready {
+      every done in node.first..number {
+        removed.has(done) or @has_settled(rank_of(node, @target, done))
+      }
     }
 
     // A single cell may hold too many points to step through, but they all tie.
@@ -119,9 +137,7 @@ fn is_nearer<n>(one: Node<n>, other: Node<n>, target: [Int; n]) -> Bool {
 
 // Whether a point of this rank would be among the best so far.
 fn Search.wants(self, rank: Rank) -> Bool {
-  proved require @is_valid()
-
-  claim if not result {
+  claim if @is_valid() and not result {
     @best.size == @limit and every candidate in @best.items() { candidate.rank <= rank }
   }
 
@@ -129,24 +145,28 @@ fn Search.wants(self, rank: Rank) -> Bool {
 }
 
 fn Search.offer(edit self, candidate: Candidate<n>) {
-  proved require @is_valid()
-  proved require every other in @best.items() { other.rank.number != candidate.rank.number }
+  spec is_ready = (old self).is_valid()
+    and every other in (old self).best.items() { other.rank.number != candidate.rank.number }
 
-  claim @continues(old self) and @has_settled(candidate.rank)
+  claim if is_ready { @continues(old self) and @has_settled(candidate.rank) }
   claim every other in @best.items() { other == candidate or (old self).best.items().has(other) }
 
   if not @wants(candidate.rank) { return }
   spec before = @best.items()
   if @best.size == @limit {
     @best.pop(is_worse)
-    prove every other in @best.items() { before.has(other) and other.rank < before[0].rank }
+    prove if is_ready {
+      every other in @best.items() { before.has(other) and other.rank < before[0].rank }
+    }
   }
 
   spec kept = @best.items()
-  prove are_distinct(kept + [candidate])
+  prove if is_ready { are_distinct(kept + [candidate]) }
   @best.push(candidate, is_worse)
-  prove are_distinct(@best.items())
-  prove is_heap(@best.items(), is_worse)
+  prove if is_ready {
+    are_distinct(@best.items()) and is_heap(@best.items(), is_worse)
+  }
+
   prove every other in kept { @best.items().has(other) }
   prove @best.items().has(candidate)
   prove every other in @best.items() { other == candidate or kept.has(other) }

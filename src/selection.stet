@@ -26,8 +26,7 @@ pub proof fn all_if_covered<n>(node: Node<n>, removed: [Int], box: Bounds<n>) {
 
   claim selected(node, removed, box).size == node.count - removed.size
 
-  less_the_removed(node, removed, box, node.first + node.count)
-  prove every number in node.first..node.first + node.count { box.has(node.position_of(number)) }
+  covered_below(node, removed, box, node.first + node.count, removed.size)
 }
 
 // The points that are selected below `end` are those in the box, less the removed ones in the box.
