@@ -13,3 +13,9 @@
 5. A region of zero density holds no points.
 6. A point that I removed is in no answer, and no other point moves or changes its number.
 7. No point is nearer than the ones that I'm told are nearest.
+
+## Other rules
+- A region may be empty or reach beyond the grid. Only its cells on the grid count.
+- A total of zero needs no room, so it's accepted even on an empty grid.
+- A negative total, density or limit is the caller's mistake, which its type refuses. A negative number or index just finds nothing.
+- Since a box leaves out its `high`, no point has the largest Int as a coordinate.
