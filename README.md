@@ -74,4 +74,4 @@ Answers can't depend on the order of queries, since a query only reads the scatt
 ## What's only tested
 - That the points are random and follow the densities. The draws are compared with the exact distribution, up to the largest total. Chances are worked out in 64-bit floats.
 - That a seed keeps giving the same points, that numbers on a line are in order of position, and that `NoRoom` comes only when there's no room.
-- That calls return. Some arithmetic and the range of each draw's chance are checked at run time, and the tests try the largest grid and total.
+- That no call panics, and that a listing's steps end. Some arithmetic and the range of each draw's chance are checked at run time, and the tests try the largest grid and total.

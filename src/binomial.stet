@@ -35,6 +35,8 @@ fn by_tossing(edit dice: Dice, trials: Int, chance: F64) -> Int {
   scaled = (chance * F64(1 << 62)).to_int(0, 1 << 61) else panic("the chance is at most a half")
   var bits = u64(scaled) << 2
   while unsettled > 0 and bits != 0 {
+    decreases 64 - bits.trailing_zeros()
+
     settled = dice.heads(unsettled)
     if (bits >> 63) == 1 { successes += settled }
     unsettled -= settled

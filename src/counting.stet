@@ -6,10 +6,12 @@ import ./removals
 import ./selection { selected }
 
 // `removed` has the numbers that were removed from this node, and no others.
+// allow(deep-input): Each cut halves a width, or the edges of regions, on one axis.
 pub fn count<n>(node: Node<n>, removed: [Int], box: Bounds<n>) -> Int {
   spec is_fit = removals.fit(removed, node.first, node.end())
 
   claim if is_fit { result == selected(node, removed, box).size }
+  claim terminates
   decreases node.extent()
 
   if not box.overlaps(node.bounds) {

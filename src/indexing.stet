@@ -9,6 +9,7 @@ import ./selection { is_selected, selected }
 pub type Outcome<n> = found(Point<n>) | passed(Int)
 
 // `removed` has the numbers that were removed from this node, and no others.
+// allow(deep-input): Each cut halves a width, or the edges of regions, on one axis.
 pub fn find<n>(node: Node<n>, removed: [Int], box: Bounds<n>, index: Int) -> Outcome<n> {
   require index >= 0
   spec is_fit = removals.fit(removed, node.first, node.end())
@@ -22,6 +23,7 @@ pub fn find<n>(node: Node<n>, removed: [Int], box: Bounds<n>, index: Int) -> Out
       and point.position == node.position_of(point.number)
   }
 
+  claim terminates
   decreases node.extent()
 
   if not box.overlaps(node.bounds) {

@@ -57,6 +57,7 @@ pub fn find<n>(root: Node<n>, removed: [Int], target: [Int; n], limit: Int) -> L
 }
 
 // `removed` has the numbers that were removed from this node, and no others.
+// allow(deep-input): Each cut halves a width, or the edges of regions, on one axis.
 fn Search.visit(edit self, node: Node<n>, removed: [Int]) {
   spec is_ready = (old self).is_valid()
     and removals.fit(removed, node.first, node.end())
@@ -77,6 +78,7 @@ fn Search.visit(edit self, node: Node<n>, removed: [Int]) {
     }
   }
 
+  claim terminates
   decreases node.extent()
 
   if node.count == removed.size {

@@ -144,10 +144,12 @@ inline fn Node.coordinate(self, number: Int, axis: Int) -> Int {
 }
 
 // Returns the position of one of the node's points, by descending to its leaf.
+// allow(deep-input): Each cut halves a width, or the edges of regions, on one axis.
 pub fn Node.locate(self, number: Int) -> [Int; n] {
   require @first <= number < @end()
 
   claim result == @position_of(number)
+  claim terminates
   decreases @extent()
 
   halves = @halves() else return @point(number).position

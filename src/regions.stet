@@ -47,12 +47,16 @@ pub fn plant<n>(
 }
 
 // Returns the part of a box that has room for points, if any does.
+// allow(deep-input): Each cut halves the edges that run through the box on one axis.
 fn survey<n>(bounds: Bounds<n>, regions: [Region<n>]) -> Zone<n>? {
   claim if result is some(zone) {
     every position: [Int; n] {
       if zone.has(position) { is_allowed(position, bounds, regions) }
     }
   }
+
+  claim terminates
+  decreases bounds.girth(n)
 
   visible = visible_in(bounds, regions)
   if visible.any(region => region.density == 0 and region.bounds.covers(bounds)) { return none }
