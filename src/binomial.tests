@@ -1,3 +1,4 @@
+import /tests/placement { Digest }
 import /tests/statistics { is_even, is_good_fit }
 
 const samples = 40_000
@@ -72,4 +73,40 @@ test "the ratio to the mode is the textbook's" {
 
 test "nothing succeeds without a chance" {
   expect draw(Dice.new(1), each(0, 1, 512, 513, Int.max_value()), 0.0) == 0
+}
+
+fn digest_of_draws(trials: Int, chance: F64) -> Int {
+  var digest = Digest {}
+  for successes in draws(trials, chance) { digest.add(successes) }
+  digest.value
+}
+
+// These must never change, like the digests in tests/placement.tests. It takes this many draws to
+// notice a small change in which of them are rejected.
+test "the draws stay the same, on both sides of each change of method" {
+  expect digest_of_draws(64, 1.0 / 3.0) == -4_237_030_067_627_707_444
+  expect digest_of_draws(512, 0.5) == 8_760_722_425_566_573_967
+  expect digest_of_draws(513, 0.5) == 3_184_842_680_864_093_379
+  expect digest_of_draws(513, 0.0001) == 4_461_375_342_159_588_643
+  expect digest_of_draws(1024, 9.999_999_999 / 1024.0) == -4_553_868_519_406_971_264
+  expect digest_of_draws(1024, 10.0 / 1024.0) == 4_879_900_077_306_399_364
+  expect digest_of_draws(1_000_000, 0.3) == 7_793_310_817_257_777_629
+  expect digest_of_draws(Int.max_value(), 1e-18) == -5_346_087_864_559_113_598
+  expect digest_of_draws(Int.max_value(), 2e-18) == 3_236_728_335_715_745_387
+  expect digest_of_draws(Int.max_value(), 0.5) == 412_021_575_393_930_731
+}
+
+fn digest_of_ratios(trials: Int, chance: F64, mode: Int) -> Int {
+  var digest = Digest {}
+  for successes in max(mode - 100, 0)..mode + 100 {
+    digest.add_float(log_ratio(trials, chance, mode, successes))
+  }
+
+  digest.value
+}
+
+// A trillion points take so many draws that even a change in rounding would move some.
+test "the ratio to the mode stays the same, to its last bit" {
+  expect digest_of_ratios(600, 0.05, 30) == 329_682_563_671_491_383
+  expect digest_of_ratios(1_000_000_000_000, 0.3, 300_000_000_000) == 7_001_213_333_209_881_340
 }

@@ -1,3 +1,4 @@
+import /tests/placement { Digest }
 import /tests/statistics { is_even }
 
 test "the words are SplitMix64's" {
@@ -38,4 +39,11 @@ test "half of the coins come up heads" {
   var dice = Dice.new(2), heads = 0
   for _ in 0..10_000 { heads += dice.heads(coins) }
   expect F64((heads - 5000 * coins).abs()) <= 4.0 * 50.0 * F64(coins).sqrt()
+}
+
+// This must never change, like the digests in tests/placement.tests.
+test "the fractions stay the same, to their last bit" {
+  var dice = Dice.new(3), digest = Digest {}
+  for _ in 0..100 { digest.add_float(dice.fraction()) }
+  expect digest.value == -7_703_011_008_258_475_678
 }
