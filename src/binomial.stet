@@ -11,12 +11,18 @@ const max_tossed = 512
 // The rejection method only works if at least this many successes are expected.
 const min_rejection_mean = 10.0
 
+// No caller passes more than a half. The rest is room for the prover, which allows for the worst
+// rounding of each step that works out a chance.
+pub const max_chance = 0.500_000_000_001
+
 // Returns how many of the trials succeed, if each has this chance. For a chance of more than a
 // half, draw the failures, since a float near 1 can't say how unlikely they are.
 pub fn draw(source: Dice, trials: Int, chance: F64) -> Int {
-  require trials >= 0, 0.0 <= chance <= 0.5
+  require trials >= 0, 0.0 <= chance <= max_chance
 
   claim 0 <= result <= trials
+  claim never panics
+  claim terminates
 
   var dice = source
   if trials <= max_tossed { return by_tossing(edit dice, trials, chance) }
@@ -27,12 +33,12 @@ pub fn draw(source: Dice, trials: Int, chance: F64) -> Int {
 // A trial succeeds if its own random fraction is less than the chance. This compares all of those
 // with the chance a bit at a time, and each bit settles about half of the trials that are left.
 fn by_tossing(edit dice: Dice, trials: Int, chance: F64) -> Int {
-  require trials >= 0
+  require trials >= 0, 0.0 <= chance <= max_chance
 
   claim 0 <= result <= trials
 
   var successes = 0, unsettled = trials
-  scaled = (chance * F64(1 << 62)).to_int(0, 1 << 61) else panic("the chance is at most a half")
+  scaled = (chance * F64(1 << 62)).to_int(0, (1 << 62) - 1) else panic("it's less than 1")
   var bits = u64(scaled) << 2
   while unsettled > 0 and bits != 0 {
     decreases 64 - bits.trailing_zeros()
@@ -67,10 +73,15 @@ fn by_inversion(edit dice: Dice, trials: Int, chance: F64) -> Int {
 // and letters it keeps. Unlike the paper, it works with offsets from the mode, since a float can't
 // hold a count beyond 2^53.
 fn by_rejection(edit dice: Dice, trials: Int, chance: F64) -> Int {
-  require trials >= 0
+  require trials > max_tossed, 0.0 <= chance <= max_chance
+
+  claim never panics
 
   mean = F64(trials) * chance
-  mode = (mean + chance).to_int(0, trials) else panic("the chance is at most a half")
+  prove 0.0 <= mean + chance <= 5e18
+  prove mean + chance <= F64(trials) * 0.6
+  prove (mean + chance).to_int() is some(whole) and F64(whole) < F64(trials)
+  mode = (mean + chance).to_int(0, trials) else panic("the mean is at most about half")
   deviation = (mean * (1.0 - chance)).sqrt()
   b = 1.15 + 2.53 * deviation
   a = -0.0873 + 0.0248 * b + 0.01 * chance

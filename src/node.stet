@@ -59,6 +59,9 @@ pub fn Node.halves(self) -> Halves<n>? {
       and halves.upper.extent() < @extent()
   }
 
+  claim never panics
+  claim terminates
+
   if @stored is some(halves) {
     // Each half has fewer points and no wider a box, so its extent is smaller.
     proof covering(@bounds, halves.lower.bounds, n)
@@ -74,7 +77,7 @@ pub fn Node.halves(self) -> Halves<n>? {
   axis = try @axis_to_cut()
   width = @bounds.width(axis)
   (lower, upper) = @bounds.cut(axis, @bounds.low[axis] + Int(width / 2))
-  lower_count = binomial.draw(@dice.fork(0), @count, F64(width / 2) / F64(width))
+  lower_count = binomial.draw(@dice.fork(0), @count, lower_share(width))
   next_axis = axis + 1
   Halves {
     lower: Node {
@@ -94,9 +97,23 @@ pub fn Node.halves(self) -> Halves<n>? {
   }
 }
 
+// Returns `F64(width / 2) / F64(width)`, to the last bit. The prover only follows an Int into a
+// float, so a larger width is halved first. Keeping its lowest bit makes it round the same way.
+fn lower_share(width: u64) -> F64 {
+  require width > 1
+
+  claim 0.0 <= result <= binomial.max_chance
+
+  half = Int(width / 2)
+  if Int.of(width) is some(whole) { return F64(half) / F64(whole) }
+  F64(half) / F64(half | Int(width % 2)) / 2.0
+}
+
 // The axes take turns. Always cutting the longest would let a box's edge run through every leaf of
 // a long, thin grid.
 fn Node.axis_to_cut(self) -> Int? {
+  require @count > 0
+
   claim if result is some(axis) { 0 <= axis < n and @bounds.high[axis] - @bounds.low[axis] > 1 }
 
   for turn in 0..n {
