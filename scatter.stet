@@ -71,9 +71,19 @@ pub fn Scatter.new(
     }
   }
 
+  // On a line, the numbers are in order of position.
+  claim if succeeds and n == 1 {
+    every later in 0..total {
+      every earlier in 0..later {
+        result.position_of(earlier)[0] <= result.position_of(later)[0]
+      }
+    }
+  }
+
   dice = Dice.new(seed)
   if total == 0 { return Scatter { grid, root: Node.even(grid, 0, 0, dice) } }
   root = plant(grid, background, regions, total, dice) else fail NoRoom {}
+  proof node.in_order(root)
   Scatter { grid, root }
 }
 

@@ -20,6 +20,11 @@ pub fn Bounds.covers(self, other: Bounds<n>) -> Bool {
   n.all_below(axis => @low[axis] <= other.low[axis] and other.high[axis] <= @high[axis])
 }
 
+// Whether this box ends, on some axis, no later than the other begins.
+pub fn Bounds.is_before(self, other: Bounds<n>) -> Bool {
+  n.any_below(axis => @high[axis] <= other.low[axis])
+}
+
 // Returns the cells whose coordinate on this axis is less than `at`, and then the rest.
 pub fn Bounds.cut(self, axis: Int, at: Int) -> (Bounds<n>, Bounds<n>) {
   require 0 <= axis < n, @low[axis] <= at <= @high[axis]
@@ -30,6 +35,8 @@ pub fn Bounds.cut(self, axis: Int, at: Int) -> (Bounds<n>, Bounds<n>) {
   var lower = self, upper = self
   lower.high[axis] = at
   upper.low[axis] = at
+  proof changing_one_axis(self, lower, axis, n)
+  proof changing_one_axis(self, upper, axis, n)
   (lower, upper)
 }
 
@@ -57,4 +64,20 @@ pub proof fn covering<n>(outer: Bounds<n>, inner: Bounds<n>, axes: Int) {
   claim inner.girth(axes) <= outer.girth(axes)
 
   if axes > 0 { covering(outer, inner, axes - 1) }
+}
+
+// The prover can unroll a girth over a few axes, but needs this for many.
+proof fn changing_one_axis<n>(before: Bounds<n>, after: Bounds<n>, axis: Int, axes: Int) {
+  require 0 <= axis < n, 0 <= axes <= n
+  require every other in 0..n {
+    other == axis
+      or (before.low[other] == after.low[other] and before.high[other] == after.high[other])
+  }
+
+  spec growth =
+    max(0, after.high[axis] - after.low[axis]) - max(0, before.high[axis] - before.low[axis])
+
+  claim after.girth(axes) == before.girth(axes) + if axis < axes { growth } else { 0 }
+
+  if axes > 0 { changing_one_axis(before, after, axis, axes - 1) }
 }

@@ -41,6 +41,7 @@ pub fn Node.even(bounds: Bounds<n>, first: Int, count: Int, dice: Dice) -> Node<
 pub fn Node.joining(bounds: Bounds<n>, dice: Dice, take halves: Halves<n>) -> Node<n> {
   require halves.lower.count > 0, halves.upper.count > 0, halves.upper.first == halves.lower.end()
   require bounds.covers(halves.lower.bounds), bounds.covers(halves.upper.bounds)
+  require halves.lower.bounds.is_before(halves.upper.bounds)
 
   first = halves.lower.first
   count = halves.lower.count + halves.upper.count
@@ -179,13 +180,15 @@ pub fn Node.locate(self, number: Int) -> [Int; n] {
 
 // The claims are written in terms of these definitions, which are never compiled.
 
-// Whether the halves are inside a box, and share out these numbers with none lost or repeated.
+// Whether the halves are inside a box and in order, and share out these numbers with none lost or
+// repeated.
 pub spec fn Halves.divide(self, bounds: Bounds<n>, first: Int, count: Int) -> Bool {
   @lower.first == first
     and @upper.first == first + @lower.count
     and @lower.count + @upper.count == count
     and bounds.covers(@lower.bounds)
     and bounds.covers(@upper.bounds)
+    and @lower.bounds.is_before(@upper.bounds)
 }
 
 // A measure that's smaller for each half than for its node, so that every descent ends.
@@ -207,4 +210,21 @@ pub spec fn Node.position_of(self, number: Int) -> [Int; n] {
   } else {
     halves.upper.position_of(number)
   }
+}
+
+// On a line, no point is beyond one with a higher number.
+pub proof fn in_order<n>(node: Node<n>) {
+  claim if n == 1 {
+    every later in node.first..node.first + node.count {
+      every earlier in node.first..later {
+        node.position_of(earlier)[0] <= node.position_of(later)[0]
+      }
+    }
+  }
+
+  decreases node.extent()
+
+  halves = node.halves() else return
+  in_order(halves.lower)
+  in_order(halves.upper)
 }

@@ -1,4 +1,5 @@
-import scatter { Bounds, NoRoom, Scatter }
+import scatter { Bounds, NoRoom, Region, Scatter }
+import ./model { World }
 import ./statistics { is_even }
 
 test "every number below the total has a position on the grid, and no other has" (
@@ -35,6 +36,24 @@ test "the largest total fits on the largest grid, and in a single cell" {
 test "on a line, the numbers are in order of position" {
   times = Scatter.new(2, Bounds { low: [0], high: [each(10, 1000, 1 << 60)] }, 500)
   expect List.filled_by(500, number => times.position(number) else panic("it exists")).is_sorted()
+}
+
+test "they stay in order among regions and removals" (world: World<1>) {
+  points = world.scatter()
+  expect model.points_in(points, points.grid).map(point => point.position).is_sorted()
+}
+
+test "the middle number is the median of a billion timestamps, with a rush and a gap" (seed: Int) {
+  day = Bounds { low: [0], high: [86_400_000] }
+  regions = [
+    Region { bounds: Bounds { low: [60_000_000], high: [70_000_000] }, density: 20 },
+    Region { bounds: Bounds { low: [10_000_000], high: [20_000_000] }, density: 0 },
+  ]
+
+  times = Scatter.new(seed, day, 1_000_000_000, regions)
+  [median] = try times.position(500_000_000)
+  expect times.count(Bounds { low: [0], high: [median] }) <= 500_000_000
+  expect times.count(Bounds { low: [0], high: [median + 1] }) > 500_000_000
 }
 
 test "every cell of a grid with odd sides is as likely as the next" {
