@@ -9,7 +9,7 @@ import ./src/indexing
 import ./src/listing
 import ./src/nearest
 import ./src/node { Node }
-import ./src/regions { plant }
+import ./src/regions { may_hold, plant }
 import ./src/removals
 
 // A weight that's relative to the other densities. Zero means no points at all.
@@ -62,11 +62,24 @@ pub fn Scatter.new(
     result.grid == grid and result.total() == total and result.removed.is_empty()
   }
 
+  // It only fails if there are points to place, and no cell of the grid may hold one.
+  claim fails
+    == (total > 0 and not any cell: [Int; n] { may_hold(cell, grid, regions, background) })
+
   // Every point is on the grid, and none is in a region of zero density.
   claim if succeeds {
     every number in 0..total {
       grid.has(result.position_of(number)) and every region in regions {
         region.density > 0 or not region.bounds.has(result.position_of(number))
+      }
+    }
+  }
+
+  // With a background of zero, every point is in a region of positive density.
+  claim if succeeds and background == 0 {
+    every number in 0..total {
+      any region in regions {
+        region.density > 0 and region.bounds.has(result.position_of(number))
       }
     }
   }

@@ -33,27 +33,33 @@ pub fn plant<n>(
   require total >= 0
 
   claim if result is some(root) {
-    root.first == 0
-      and root.count == total
-      and every number in 0..total { is_allowed(root.position_of(number), grid, regions) }
+    root.first == 0 and root.count == total and every number in 0..total {
+      may_hold(root.position_of(number), grid, regions, background)
+    }
   }
+
+  claim (result is not none) == any cell: [Int; n] { may_hold(cell, grid, regions, background) }
 
   // A cell that no region has gets no points, so a background of zero is left out. As a region, it
   // would win over all of the others.
   var layers = List<Region<n>>()
   if background > 0 { layers.push(Region { bounds: grid, density: background }) }
   layers.extend(regions)
+  prove every cell: [Int; n] {
+    may_hold(cell, grid, layers, 0) == may_hold(cell, grid, regions, background)
+  }
+
   populate(try survey(grid, layers), 0, total, dice)
 }
 
 // Returns the part of a box that has room for points, if any does.
 // allow(deep-input): Each cut halves the edges that run through the box on one axis.
 fn survey<n>(bounds: Bounds<n>, regions: [Region<n>]) -> Zone<n>? {
-  claim if result is some(zone) {
-    every position: [Int; n] {
-      if zone.has(position) { is_allowed(position, bounds, regions) }
-    }
+  claim every cell: [Int; n] {
+    (result is some(zone) and zone.has(cell)) == may_hold(cell, bounds, regions, 0)
   }
+
+  claim if result is some(zone) { zone.has(zone.first_cell()) }
 
   claim terminates
   decreases bounds.girth(n)
@@ -74,13 +80,21 @@ fn survey<n>(bounds: Bounds<n>, regions: [Region<n>]) -> Zone<n>? {
 // but nothing hides a zero.
 fn visible_in<n>(bounds: Bounds<n>, regions: [Region<n>]) -> List<Region<n>> {
   claim every region in result { region.bounds.overlaps(bounds) }
-  claim every region in regions {
-    if region.density == 0 and region.bounds.overlaps(bounds) { result.has(region) }
+  claim every cell: [Int; n] {
+    may_hold(cell, bounds, result, 0) == may_hold(cell, bounds, regions, 0)
   }
 
   floor = regions.find_last_where(region => region.bounds.covers(bounds))
   var visible = List<Region<n>>()
   for index, region in regions {
+    invariant every kept in visible { regions.has(kept) and kept.bounds.overlaps(bounds) }
+    invariant every at in 0..index {
+      if regions[at].bounds.overlaps(bounds)
+          and (regions[at].density == 0 or at >= (floor else 0)) {
+        visible.has(regions[at])
+      }
+    }
+
     is_hidden = region.density > 0 and floor is some(covering) and index < covering
     if region.bounds.overlaps(bounds) and not is_hidden { visible.push(region) }
   }
@@ -170,15 +184,29 @@ fn share(dice: Dice, count: Int, weight: Integer, other: Integer) -> Int {
 
 // The claims are written in terms of these definitions, which are never compiled.
 
-// Whether a position is in a box, and outside every region of zero density.
-pub spec fn is_allowed<n>(position: [Int; n], bounds: Bounds<n>, regions: [Region<n>]) -> Bool {
-  bounds.has(position)
-    and every region in regions { region.density > 0 or not region.bounds.has(position) }
+// Whether a cell is on the grid and has a positive density. No zero region may have it, and without
+// a background, some other region must.
+pub spec fn may_hold<n>(
+  cell: [Int; n],
+  grid: Bounds<n>,
+  regions: [Region<n>],
+  background: Int,
+) -> Bool {
+  grid.has(cell)
+    and (every region in regions { region.density > 0 or not region.bounds.has(cell) })
+    and (background > 0 or any region in regions { region.bounds.has(cell) })
 }
 
 spec fn Zone.has(self, position: [Int; n]) -> Bool {
   match @layout {
     :even => @bounds.has(position)
     :divided(lower, upper) => lower.has(position) or upper.has(position)
+  }
+}
+
+spec fn Zone.first_cell(self) -> [Int; n] {
+  match @layout {
+    :even => @bounds.low
+    :divided(lower, _) => lower.first_cell()
   }
 }

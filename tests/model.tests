@@ -51,6 +51,21 @@ pub fn is_inside<n>(position: [Int; n], box: Bounds<n>) -> Bool {
   true
 }
 
+pub fn cells_of<n>(box: Bounds<n>) -> List<[Int; n]> {
+  var cells: List<[Int; n]> = [box.low]
+  for axis in 0..n {
+    cells = cells.flat_map(cell => List.filled_by(box.high[axis] - box.low[axis], step => {
+      var moved = cell
+      moved[axis] += step
+      moved
+    }))
+  }
+
+  cells
+}
+
+expect cells_of(Bounds { low: [0, 5], high: [2, 7] }) == [[0, 5], [0, 6], [1, 5], [1, 6]]
+
 // Returns the points in a box, in order of number.
 pub fn points_in<n>(points: Scatter<n>, box: Bounds<n>) -> List<Point<n>> {
   var found = List<Point<n>>()

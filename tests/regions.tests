@@ -1,3 +1,4 @@
+import arrays
 import scatter { Bounds, NoRoom, Region, Scatter }
 import ./model { Density, Patch }
 import ./statistics { is_good_fit }
@@ -5,26 +6,80 @@ import ./statistics { is_good_fit }
 // With this many points, a cell's count is within a few millionths of its share.
 const crowd = 1_000_000_000_000_000_000
 
-test "each cell gets its density's share" (
+fn gives_each_cell_its_share<n>(
+  seed: Int,
+  grid: Bounds<n>,
+  patches: [Patch<n>],
+  background: Density,
+) -> Bool {
+  regions = patches.map(patch => patch.region())
+  cells = model.cells_of(grid)
+  weight = cells.sum(cell => model.density_at(cell, regions, background))
+  points = Scatter.new(seed, grid, crowd, regions, background) catch NoRoom(_) {
+    return weight == 0
+  }
+
+  weight > 0 and cells.all(cell => {
+    share = F64(crowd) * F64(model.density_at(cell, regions, background)) / F64(weight)
+    count = points.count(Bounds { low: cell, high: arrays.map(cell, at => at + 1) })
+    (F64(count) - share).abs() <= 7.0 * share.sqrt()
+  })
+}
+
+test "each cell of a line gets its density's share" (
+  seed: Int,
+  patches: List<Patch<1>>,
+  background: Density,
+) {
+  expect gives_each_cell_its_share(seed, Bounds { low: [-10], high: [11] }, patches, background)
+}
+
+test "each cell of a plane gets its density's share" (
   seed: Int,
   patches: List<Patch<2>>,
   background: Density,
 ) {
-  grid = Bounds { low: [-6, -5], high: [7, 6] }
-  regions = patches.map(patch => patch.region())
-  cells = List.filled_by(13 * 11, index => [index / 11 - 6, index % 11 - 5])
-  weight = cells.sum(cell => model.density_at(cell, regions, background))
-  if weight == 0 {
-    expect Scatter.new(seed, grid, crowd, regions, background) fails NoRoom {}
-    return
-  }
+  expect gives_each_cell_its_share(
+    seed,
+    Bounds { low: [-6, -5], high: [7, 6] },
+    patches,
+    background,
+  )
+}
 
-  points = Scatter.new(seed, grid, crowd, regions, background)
-  for [x, y] in cells {
-    share = F64(crowd) * F64(model.density_at([x, y], regions, background)) / F64(weight)
-    count = points.count(Bounds { low: [x, y], high: [x + 1, y + 1] })
-    expect (F64(count) - share).abs() <= 7.0 * share.sqrt()
-  }
+test "each cell in space gets its density's share" (
+  seed: Int,
+  patches: List<Patch<3>>,
+  background: Density,
+) {
+  grid = Bounds { low: [-2, -1, -3], high: [3, 2, 1] }
+  expect gives_each_cell_its_share(seed, grid, patches, background)
+}
+
+test "with no background, every point is in a region of positive density" (
+  seed: Int,
+  grid: Bounds<2>,
+  regions: List<Region<2>>,
+) {
+  points = Scatter.new(seed, grid, 50, regions, background: 0) catch NoRoom(_) { return }
+  expect points.points(grid).count() == 50
+  expect points.points(grid).all(point => model.density_at(point.position, regions, 0) > 0)
+}
+
+test "the one cell that zeros leave is room enough, and without it there's none" {
+  (low, high) = (Int.min_value(), Int.max_value())
+  grid = Bounds { low: [low, low], high: [high, high] }
+  var zeros = [
+    Bounds { low: [low, low], high: [5, high] },
+    Bounds { low: [6, low], high: [high, high] },
+    Bounds { low: [low, low], high: [high, 7] },
+    Bounds { low: [low, 8], high: [high, high] },
+  ].map(bounds => Region { bounds, density: 0 })
+
+  cell = Bounds { low: [5, 7], high: [6, 8] }
+  expect Scatter.new(1, grid, crowd, zeros).count(cell) == crowd
+  zeros.push(Region { bounds: cell, density: 0 })
+  expect Scatter.new(1, grid, 1, zeros) fails NoRoom {}
 }
 
 test "a region of zero density holds no points, with any coordinates and in any order" (
