@@ -3,6 +3,7 @@
 pub module
 
 import ./src/bounds
+import ./src/branch { Branch }
 import ./src/counting
 import ./src/dice { Dice }
 import ./src/indexing
@@ -125,7 +126,7 @@ pub fn Scatter.position(self, number: Int) -> [Int; n]? {
 pub fn Scatter.count(self, box: Bounds<n>) -> Int {
   claim result == @numbers_in(box).size
 
-  counting.count(@root, @removed, box)
+  counting.count(Branch(@root, @removed), box)
 }
 
 // Goes through the points in a box, in order of number. It works them out as it goes, so the box
@@ -147,7 +148,7 @@ pub fn Scatter.nth(self, box: Bounds<n>, index: Int) -> Point<n>? {
     point.number == @numbers_in(box)[index] and point.position == @position_of(point.number)
   }
 
-  if index >= 0 and indexing.find(@root, @removed, box, index) is :found(point) {
+  if index >= 0 and indexing.find(Branch(@root, @removed), box, index) is :found(point) {
     point
   } else {
     none
@@ -176,7 +177,7 @@ pub fn Scatter.nearest(self, target: [Int; n], limit: Count = 1) -> List<Point<n
     }
   }
 
-  nearest.find(@root, @removed, target, limit)
+  nearest.find(Branch(@root, @removed), target, limit)
 }
 
 // Leaves a point out of every later answer. The others keep their numbers and positions. Returns

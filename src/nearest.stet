@@ -1,6 +1,7 @@
 // Finds the points nearest to a position. It searches the nearer half of each node first, and skips
 // any node that's too far away to improve on what it has.
 
+import ./branch { Branch }
 import ./distance { Distance }
 import ./node { Node, Point }
 import ./removals
@@ -16,73 +17,65 @@ data Candidate<n> { rank: Rank, position: [Int; n] }
 // The heap has the best points so far, with the worst of them on top.
 type Search<n> { target: [Int; n], limit: Int, best: Heap<Candidate<n>> }
 
-pub fn find<n>(root: Node<n>, removed: [Int], target: [Int; n], limit: Int) -> List<Point<n>> {
+pub fn find<n>(branch: Branch<n>, target: [Int; n], limit: Int) -> List<Point<n>> {
   require limit >= 0
 
-  spec is_fit = removals.fit(removed, root.first, root.end())
+  spec root = branch.node
+  spec removed = branch.removed
 
-  claim if is_fit {
-    result.size <= limit and every point in result {
-      is_kept(root, removed, point.number) and point.position == root.position_of(point.number)
+  claim result.size <= limit and every point in result {
+    is_kept(root, removed, point.number) and point.position == root.position_of(point.number)
+  }
+
+  claim every later in 0..result.size {
+    every earlier in 0..later {
+      precedes(root, target, result[earlier].number, result[later].number)
     }
   }
 
-  claim if is_fit {
-    every later in 0..result.size {
-      every earlier in 0..later {
-        precedes(root, target, result[earlier].number, result[later].number)
-      }
-    }
-  }
-
-  claim if is_fit {
-    every number in root.first..root.end() {
-      removed.has(number)
-        or (any point in result { point.number == number })
-        or (result.size == limit
-          and every point in result { precedes(root, target, point.number, number) })
-    }
+  claim every number in root.first..root.end() {
+    removed.has(number)
+      or (any point in result { point.number == number })
+      or (result.size == limit
+        and every point in result { precedes(root, target, point.number, number) })
   }
 
   if limit == 0 { return [] }
 
   var search = Search { target, limit, best: Heap() }
-  search.visit(root, removed)
+  search.visit(branch)
   ranked = search.best.unordered().sorted_by(candidate => candidate.rank)
-  prove if is_fit {
-    every candidate in ranked { candidate.is_from(root, removed, target) }
-  }
+  prove every candidate in ranked { candidate.is_from(root, removed, target) }
 
   ranked.map(candidate => Point { number: candidate.rank.number, position: candidate.position })
 }
 
-// `removed` has the numbers that were removed from this node, and no others.
 // allow(deep-input): Each cut halves a width, or the edges of regions, on one axis.
-fn Search.visit(edit self, node: Node<n>, removed: [Int]) {
-  spec is_ready = (old self).is_valid()
-    and removals.fit(removed, node.first, node.end())
-    and every candidate in (old self).best.items() {
-      not (node.first <= candidate.rank.number < node.end())
-    }
+fn Search.visit(edit self, branch: Branch<n>) {
+  spec is_ready = (old self).is_valid() and every candidate in (old self).best.items() {
+    not (branch.node.first <= candidate.rank.number < branch.node.end())
+  }
 
   claim if is_ready { @continues(old self) }
   claim if is_ready {
     every candidate in @best.items() {
-      (old self).best.items().has(candidate) or candidate.is_from(node, removed, @target)
+      (old self).best.items().has(candidate)
+        or candidate.is_from(branch.node, branch.removed, @target)
     }
   }
 
   claim if is_ready {
-    every number in node.first..node.end() {
-      removed.has(number) or @has_settled(rank_of(node, @target, number))
+    every number in branch.node.first..branch.node.end() {
+      branch.removed.has(number) or @has_settled(rank_of(branch.node, @target, number))
     }
   }
 
   claim terminates
-  decreases node.extent()
+  decreases branch.node.extent()
 
+  Branch { node, removed } = branch
   if node.count == removed.size {
-    proof if is_ready { selection.all_removed(node, removed) }
+    proof selection.all_removed(node, removed)
     return
   }
 
@@ -93,13 +86,13 @@ fn Search.visit(edit self, node: Node<n>, removed: [Int]) {
   if not @wants(Rank { distance: least, number: node.first }) { return }
 
   if node.halves() is some(halves) {
-    middle = removals.rank(removed, halves.upper.first)
+    (lower, upper) = branch.split(halves)
     if is_nearer(halves.upper, halves.lower, @target) {
-      @visit(halves.upper, removed[middle..])
-      @visit(halves.lower, removed[..middle])
+      @visit(upper)
+      @visit(lower)
     } else {
-      @visit(halves.lower, removed[..middle])
-      @visit(halves.upper, removed[middle..])
+      @visit(lower)
+      @visit(upper)
     }
 
     return

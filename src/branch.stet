@@ -1,0 +1,25 @@
+// What counting, indexing and the search for the nearest points each carry down the tree.
+
+import ./node { Halves, Node }
+import ./removals
+
+// A node, with the numbers that were removed from it and no others. As a `proved require` on each
+// search, this rule would make every importer prove the searches again.
+pub type Branch<n> { pub readonly node: read Node<n>, pub readonly removed: [Int] }
+  claim removals.fit(@removed, @node.first, @node.first + @node.count)
+
+pub fn Branch.new(node: Node<n>, removed: [Int]) -> Branch<n> {
+  proved require removals.fit(removed, node.first, node.first + node.count)
+
+  Branch { node, removed }
+}
+
+// Returns the branches of its node's halves, with the lower first.
+pub inline fn Branch.split(self, halves: Halves<n>) -> (Branch<n>, Branch<n>) {
+  require halves.lower.first == @node.first, halves.upper.first == halves.lower.end()
+  require halves.upper.end() == @node.end()
+
+  middle = removals.rank(@removed, halves.upper.first)
+  lower = Branch { node: halves.lower, removed: @removed[..middle] }
+  (lower, Branch { node: halves.upper, removed: @removed[middle..] })
+}
