@@ -110,6 +110,8 @@ pub fn Scatter.remaining(self) -> Int { @total() - @removed.size }
 // Whether a point has this number, and hasn't been removed.
 pub fn Scatter.has(self, number: Int) -> Bool {
   claim result == (0 <= number < @total() and not @removed.has(number))
+  claim never panics
+  claim terminates
 
   0 <= number < @total() and not removals.has(@removed, number)
 }
@@ -118,6 +120,8 @@ pub fn Scatter.has(self, number: Int) -> Bool {
 pub fn Scatter.position(self, number: Int) -> [Int; n]? {
   claim (result is not none) == @has(number)
   claim if result is some(position) { position == @position_of(number) }
+  claim never panics except ["deep recursion"]
+  claim terminates
 
   if @has(number) { @root.locate(number) } else { none }
 }
@@ -125,6 +129,8 @@ pub fn Scatter.position(self, number: Int) -> [Int; n]? {
 // Returns how many points are in a box, which may reach beyond the grid.
 pub fn Scatter.count(self, box: Bounds<n>) -> Int {
   claim result == @numbers_in(box).size
+  claim never panics except ["deep recursion"]
+  claim terminates
 
   counting.count(Branch(@root, @removed), box)
 }
@@ -135,6 +141,8 @@ pub fn Scatter.count(self, box: Bounds<n>) -> Int {
 pub fn Scatter.points(self, box: Bounds<n>, first: Int = 0) -> Listing<n> {
   claim result.remaining().map(point => point.number) == @numbers_from(box, max(first, 0))
   claim every point in result.remaining() { point.position == @position_of(point.number) }
+  claim never panics
+  claim terminates
 
   proof listing.are_selected(@root, @removed, box, max(first, 0))
   listing.start(@root, @removed, box, first)
@@ -147,6 +155,9 @@ pub fn Scatter.nth(self, box: Bounds<n>, index: Int) -> Point<n>? {
   claim if result is some(point) {
     point.number == @numbers_in(box)[index] and point.position == @position_of(point.number)
   }
+
+  claim never panics except ["deep recursion"]
+  claim terminates
 
   if index >= 0 and indexing.find(Branch(@root, @removed), box, index) is :found(point) {
     point
@@ -177,6 +188,9 @@ pub fn Scatter.nearest(self, target: [Int; n], limit: Count = 1) -> List<Point<n
     }
   }
 
+  claim never panics except ["deep recursion"]
+  claim terminates
+
   nearest.find(Branch(@root, @removed), target, limit)
 }
 
@@ -186,6 +200,8 @@ pub fn Scatter.remove(edit self, number: Int) -> Bool {
   claim result == (old self).has(number)
   claim every other: Int { @has(other) == (other != number and (old self).has(other)) }
   claim @has_same_points(old self)
+  claim never panics
+  claim terminates
 
   0 <= number < @total() and removals.add(edit @removed, number)
 }
@@ -198,6 +214,8 @@ pub fn Scatter.restore(edit self, number: Int) -> Bool {
   }
 
   claim @has_same_points(old self)
+  claim never panics
+  claim terminates
 
   removals.forget(edit @removed, number)
 }

@@ -34,8 +34,12 @@ pub Listing<n> is Iterator {
       (old self).remaining().size == 0 and @remaining().size == 0
     }
 
+    claim never panics
+    claim terminates
+
     loop {
       invariant @remaining() == (old self).remaining()
+      decreases @pending.sum(stretch => nodes_in(stretch.node))
 
       Stretch { node, first } = try @pending.pop()
       if first >= node.end() or not @box.overlaps(node.bounds) {
@@ -73,6 +77,15 @@ spec fn points_pending<n>(pending: [Stretch<n>], removed: [Int], box: Bounds<n>)
   top = pending.last() else return []
   points_from(top.node, removed, box, top.first)
     + points_pending(pending[..pending.size - 1], removed, box)
+}
+
+// How many nodes a tree has, which is the most that a step could visit in it.
+spec fn nodes_in<n>(node: Node<n>) -> Int {
+  claim result > 0
+  decreases node.extent()
+
+  halves = node.halves() else return 1
+  1 + nodes_in(halves.lower) + nodes_in(halves.upper)
 }
 
 // A node's selected points, from the number `first` on.
