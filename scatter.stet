@@ -10,7 +10,7 @@ import ./src/indexing
 import ./src/listing
 import ./src/nearest
 import ./src/node { Node }
-import ./src/regions { may_hold, plant }
+import ./src/regions { bad_quotient, may_hold, plant }
 import ./src/removals
 
 // A weight that's relative to the other densities. Zero means no points at all.
@@ -93,6 +93,9 @@ pub fn Scatter.new(
       }
     }
   }
+
+  claim never panics except ["deep recursion", bad_quotient]
+  claim terminates
 
   dice = Dice.new(seed)
   if total == 0 { return Scatter { grid, root: Node.even(grid, 0, 0, dice) } }

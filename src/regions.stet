@@ -18,6 +18,13 @@ pub data Region<n> { bounds: Bounds<n>, density: Density }
 // A box that has room for points. Its weight is the sum of its cells' densities, which is exact,
 // since a grid can have more cells than any float could count.
 type Zone<n> { bounds: Bounds<n>, weight: Integer, layout: Layout<n> }
+  claim not @bounds.is_empty() and @weight.value() > 0
+  claim if @layout is :divided(lower, upper) {
+    @bounds.covers(lower.bounds)
+      and @bounds.covers(upper.bounds)
+      and lower.bounds.is_before(upper.bounds)
+  }
+
 type Layout<n> = even | divided(Zone<n>, Zone<n>)
 
 data Cut { axis: Int, at: Int }
@@ -49,7 +56,9 @@ pub fn plant<n>(
     may_hold(cell, grid, layers, 0) == may_hold(cell, grid, regions, background)
   }
 
-  populate(try survey(grid, layers), 0, total, dice)
+  zone = try survey(grid, layers)
+  prove may_hold(zone.first_cell(), grid, regions, background)
+  populate(zone, 0, total, dice)
 }
 
 // Returns the part of a box that has room for points, if any does.
@@ -59,7 +68,7 @@ fn survey<n>(bounds: Bounds<n>, regions: [Region<n>]) -> Zone<n>? {
     (result is some(zone) and zone.has(cell)) == may_hold(cell, bounds, regions, 0)
   }
 
-  claim if result is some(zone) { zone.has(zone.first_cell()) }
+  claim if result is some(zone) { bounds.covers(zone.bounds) }
 
   claim terminates
   decreases bounds.girth(n)
@@ -71,8 +80,19 @@ fn survey<n>(bounds: Bounds<n>, regions: [Region<n>]) -> Zone<n>? {
     else return Zone { bounds, weight: volume(bounds).mul_int(top.density), layout: :even }
 
   (lower_bounds, upper_bounds) = bounds.cut(cut.axis, cut.at)
+  proof by_parts(bounds, lower_bounds, upper_bounds, visible)
   lower = survey(lower_bounds, visible) else return survey(upper_bounds, visible)
   upper = survey(upper_bounds, visible) else return lower
+  Zone.joining(bounds, lower, upper)
+}
+
+fn Zone.joining(bounds: Bounds<n>, take lower: Zone<n>, take upper: Zone<n>) -> Zone<n> {
+  require bounds.covers(lower.bounds), bounds.covers(upper.bounds)
+  require lower.bounds.is_before(upper.bounds)
+
+  claim result.bounds == bounds
+  claim every cell: [Int; n] { result.has(cell) == (lower.has(cell) or upper.has(cell)) }
+
   Zone { bounds, weight: lower.weight.add(upper.weight), layout: :divided(lower, upper) }
 }
 
@@ -152,18 +172,29 @@ fn is_within<n>(edge: Int, bounds: Bounds<n>, axis: Int) -> Bool {
 }
 
 fn volume<n>(bounds: Bounds<n>) -> Integer {
+  require not bounds.is_empty()
+
+  claim result.value() > 0
+
   var cells = Integer.from_int(1)
-  for axis in 0..n { cells = cells.mul(Integer.from_i128(bounds.width(axis))) }
+  for axis in 0..n {
+    invariant cells.value() > 0
+
+    cells = cells.mul(Integer.from_i128(bounds.width(axis)))
+  }
+
   cells
 }
 
 // Returns a node with this many points in a zone. It leaves out any part that gets none.
 fn populate<n>(zone: Zone<n>, first: Int, count: Int, dice: Dice) -> Node<n> {
-  claim result.first == first and result.count == count
+  require 0 <= first, 0 <= count <= Int.max_value() - first
+
+  claim result.first == first and result.count == count and zone.bounds.covers(result.bounds)
   claim every number in first..first + count { zone.has(result.position_of(number)) }
 
   :divided(lower, upper) = zone.layout else return Node.even(zone.bounds, first, count, dice)
-  lower_count = share(dice.fork(0), count, lower.weight, upper.weight)
+  lower_count = share(dice.fork(0), count, lower, upper)
   if lower_count == count { return populate(lower, first, count, dice.fork(1)) }
   if lower_count == 0 { return populate(upper, first, count, dice.fork(2)) }
 
@@ -173,14 +204,24 @@ fn populate<n>(zone: Zone<n>, first: Int, count: Int, dice: Dice) -> Node<n> {
   })
 }
 
-// Draws how many of the points fall in a part with this weight, and not in the other part.
-fn share(dice: Dice, count: Int, weight: Integer, other: Integer) -> Int {
-  is_lighter = weight.compare(other) <= 0
-  lighter = if is_lighter { weight } else { other }
-  chance = lighter.divide_to_float(weight.add(other)) else panic("a zone's weight is positive")
+// Draws how many of the points fall in this zone, and not in the other.
+fn share<n>(dice: Dice, count: Int, zone: Zone<n>, other: Zone<n>) -> Int {
+  claim 0 <= result <= count
+
+  is_lighter = zone.weight.compare(other.weight) <= 0
+  lighter = if is_lighter { zone.weight } else { other.weight }
+  both = zone.weight.add(other.weight)
+
+  // So the exact quotient is in range, and only a fault in the division could fail the checks.
+  prove 0 < 2 * lighter.value() <= both.value()
+  chance = lighter.divide_to_float(both) else bad_quotient()
+  if not (0.0 <= chance <= 0.5) { bad_quotient() }
   drawn = binomial.draw(dice, count, chance)
   if is_lighter { drawn } else { count - drawn }
 }
+
+// big makes no claim about `divide_to_float`, so no proof can rule this out.
+pub fn bad_quotient() -> never { panic("the lighter zone's chance is from 0 to a half") }
 
 // The claims are written in terms of these definitions, which are never compiled.
 
@@ -192,6 +233,8 @@ pub spec fn may_hold<n>(
   regions: [Region<n>],
   background: Int,
 ) -> Bool {
+  opaque
+
   grid.has(cell)
     and (every region in regions { region.density > 0 or not region.bounds.has(cell) })
     and (background > 0 or any region in regions { region.bounds.has(cell) })
@@ -205,8 +248,19 @@ spec fn Zone.has(self, position: [Int; n]) -> Bool {
 }
 
 spec fn Zone.first_cell(self) -> [Int; n] {
+  claim @has(result)
+
   match @layout {
     :even => @bounds.low
     :divided(lower, _) => lower.first_cell()
+  }
+}
+
+proof fn by_parts<n>(whole: Bounds<n>, lower: Bounds<n>, upper: Bounds<n>, regions: [Region<n>]) {
+  require every cell: [Int; n] { whole.has(cell) == (lower.has(cell) or upper.has(cell)) }
+
+  claim every cell: [Int; n] {
+    may_hold(cell, whole, regions, 0)
+      == (may_hold(cell, lower, regions, 0) or may_hold(cell, upper, regions, 0))
   }
 }
