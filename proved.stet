@@ -35,6 +35,9 @@ pub fn list_of<n>(points: Scatter<n>, box: Bounds<n>) -> List<Point<n>> {
       and if points.position(point.number) returns position { position == point.position }
   }
 
+  claim never panics
+  claim terminates
+
   points.points(box).list()
 }
 
@@ -46,7 +49,7 @@ pub fn in_space(grid: Bounds<3>, regions: [Region<3>]) { call_everything(grid, r
 fn call_everything<n>(grid: Bounds<n>, regions: [Region<n>]) {
   var points = Scatter.new(0, grid, 1, regions)
   _ = (points.remove(0), points.restore(0))
-  _ = (points.position(0), points.nth(grid, 0), points.nearest(grid.low))
+  _ = (points.position(0), points.nth(grid, 0), points.nearest(grid.low), points.remaining())
   var listing = points.points(grid)
   _ = listing.next()
   _ = (counts_add_up(points, [grid], grid), list_of(points, grid))

@@ -12,6 +12,7 @@ import ./src/nearest
 import ./src/node { Node }
 import ./src/regions { bad_quotient, may_hold, plant }
 import ./src/removals
+import ./src/selection
 
 // A weight that's relative to the other densities. Zero means no points at all.
 pub type Density = regions.Density
@@ -46,6 +47,7 @@ pub type Scatter<n> {
   root: Node<n>,
 }
   claim @root.first == 0 and removals.fit(@removed, 0, @root.count)
+  claim @grid.covers(@root.bounds)
 
 // Defines `total` points, each of which falls on the grid independently of the others.
 //
@@ -108,7 +110,13 @@ pub fn Scatter.new(
 pub fn Scatter.total(self) -> Int { @root.count }
 
 // Returns how many points are left.
-pub fn Scatter.remaining(self) -> Int { @total() - @removed.size }
+pub fn Scatter.remaining(self) -> Int {
+  claim result == @numbers_in(@grid).size
+  claim never panics
+
+  proof selection.all_if_covered(@root, @removed, @grid)
+  @total() - @removed.size
+}
 
 // Whether a point has this number, and hasn't been removed.
 pub fn Scatter.has(self, number: Int) -> Bool {

@@ -40,9 +40,12 @@ pub fn plant<n>(
   require total >= 0
 
   claim if result is some(root) {
-    root.first == 0 and root.count == total and every number in 0..total {
-      may_hold(root.position_of(number), grid, regions, background)
-    }
+    root.first == 0
+      and root.count == total
+      and grid.covers(root.bounds)
+      and every number in 0..total {
+        may_hold(root.position_of(number), grid, regions, background)
+      }
   }
 
   claim (result is not none) == any cell: [Int; n] { may_hold(cell, grid, regions, background) }
