@@ -1,0 +1,28 @@
+#!/bin/sh
+# A program that imports the package has to prove its `proved require` lines again, for its own
+# number of axes. This checks that one can, with a number that proved.stet doesn't try.
+set -eu
+
+package=$PWD
+scratch=$(mktemp -d)
+trap 'rm -rf "$scratch"' EXIT
+
+stet new "$scratch/user" tool empty
+cd "$scratch/user"
+rm -f src/*.tests
+stet add "$package" vast/scatter
+
+cat > src/main.stet <<'END'
+import vast/scatter { Bounds, Region, Scatter }
+
+fn main() {
+  grid = Bounds { low: [0; 4], high: [1000; 4] }
+  core = Bounds { low: [100; 4], high: [900; 4] }
+  var stars = Scatter.new(42, grid, 1000, [Region { bounds: core, density: 50 }])
+  for star in stars.nearest([7; 4], 3) { _ = stars.remove(star.number) }
+  _ = (stars.restore(1), stars.position(1), stars.nth(core, 1))
+  Console.print("{stars.points(core).count()} {stars.count(core)} {stars.remaining()}")
+}
+END
+
+stet prove
