@@ -18,7 +18,6 @@ pub fn counts_add_up<n>(points: Scatter<n>, parts: [Bounds<n>], whole: Bounds<n>
     points.numbers_in(part).size == count_below(points, part, points.total())
   }
 
-  prove counts.sum() == parts.sum(part => count_below(points, part, points.total()))
   counts.sum() == points.count(whole)
 }
 

@@ -55,10 +55,6 @@ pub fn plant<n>(
   var layers = List<Region<n>>()
   if background > 0 { layers.push(Region { bounds: grid, density: background }) }
   layers.extend(regions)
-  prove every cell: [Int; n] {
-    may_hold(cell, grid, layers, 0) == may_hold(cell, grid, regions, background)
-  }
-
   zone = try survey(grid, layers)
   prove may_hold(zone.first_cell(), grid, regions, background)
   populate(zone, 0, total, dice)
@@ -180,12 +176,7 @@ fn volume<n>(bounds: Bounds<n>) -> Integer {
   claim result.value() > 0
 
   var cells = Integer.from_int(1)
-  for axis in 0..n {
-    invariant cells.value() > 0
-
-    cells = cells.mul(Integer.from_i128(bounds.width(axis)))
-  }
-
+  for axis in 0..n { cells = cells.mul(Integer.from_i128(bounds.width(axis))) }
   cells
 }
 
