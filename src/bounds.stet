@@ -21,7 +21,7 @@ pub fn Bounds.covers(self, other: Bounds<n>) -> Bool {
 }
 
 // Whether this box ends, on some axis, no later than the other begins.
-pub fn Bounds.is_before(self, other: Bounds<n>) -> Bool {
+internal fn Bounds.is_before(self, other: Bounds<n>) -> Bool {
   n.any_below(axis => @high[axis] <= other.low[axis])
 }
 
