@@ -7,12 +7,15 @@
 
 ## Rules that must always hold
 1. There are exactly as many points as I asked for, less those that I removed, and all are on the grid.
-2. The same seed and settings give me the same answers, whatever I asked before.
+2. The same seed and settings give me the same answers, whatever I asked before, and in every later version.
 3. The counts of disjoint boxes add up exactly to the count of their union.
 4. A box's listing has each of its points once, and is as long as its count.
-5. A region of zero density holds no points.
+5. A region of zero density holds no points. With a background of zero, nor does any cell outside my regions.
 6. A point that I removed is in no answer, and no other point moves or changes its number.
 7. No point is nearer than the ones that I'm told are nearest.
+8. On a line, the numbers are in order of position.
+9. I'm only told that there's no room if I asked for points and no cell may hold one.
+10. Every call ends, and none panics.
 
 ## Other rules
 - A region may be empty or reach beyond the grid. Only its cells on the grid count.

@@ -61,17 +61,27 @@ Each box's points are divided between its halves by a binomial draw, which depen
 - An exact count has to look at the points along a box's edges, so it costs about the square root of the answer on a plane, and its two-thirds power in space. The same goes for `nth`. An edge that's on or beyond the grid's costs nothing. So a box of 2^55 points takes 30 s on a plane, and is out of reach in space.
 - `nearest` is fastest if the grid and the regions are roughly square. In space, it takes 25 µs on a grid that's a thousand times wider than it's deep, and 5 s on one that's a trillion times longer than it's wide.
 - Only the regions and the removals are stored. Ten thousand regions take 0.1 s to set up. A removal takes 8 bytes, and time in proportion to the others, which is about 2 µs among 100,000.
+- Overlapping regions cost much more to set up on many axes. Fifteen nested ones take 0.2 s on 8 axes, and over a minute and much memory on 30.
 
 ## What's proved
-These are proved for grids with one, two and three axes, for every call that returns.
-- Each number below the total has one position, which is on the grid and outside every region of zero density.
-- `count`, `points` and `nth` give just what you'd get by checking every point's position against the box and leaving out the removed ones. So a listing matches its count, and the counts of disjoint boxes add up to that of their union (proved.stet).
+These are proved for grids with one, two and three axes.
+- `Scatter.new` fails with `NoRoom` exactly when there are points to place and no cell of the grid has a positive density.
+- Each number below the total has one position, which is on the grid and outside every region of zero density. With `background: 0`, it's inside a region of positive density.
+- On a line, the numbers are in order of position, with any regions.
+- `count`, `points` and `nth` give just what you'd get by checking every point's position against the box and leaving out the removed ones. So a listing matches its count, `remaining` is the grid's count, and the counts of disjoint boxes add up to that of their union (proved.stet).
 - `nearest` gives the nearest points that haven't been removed, in order, by exact distance.
 - Removing or restoring a point changes nothing about any other.
+- Every call in the table above ends, and so does a listing and each of its steps. None panics, except as the next list says.
 
 Answers can't depend on the order of queries, since a query only reads the scatter, and the package has no cache and uses no ports.
 
+**Where the proofs stop**
+- `new`, `position`, `count`, `nth` and `nearest` are recursive, and no proof rules out running out of stack. Tests try 20,000 nested regions on a line, and a region on 50 axes.
+- `new` divides one big integer by another to get each chance, and Stet's `big` makes no claim about that division. So the result's range is checked at run time, and `new` would panic if it were wrong.
+- Nothing is proved about how much time or memory a call takes.
+- The proofs assume the claims of std and `big`, and take `Bounds.has` as the meaning of being in a box. Tests compare that with a plain version.
+
 ## What's only tested
-- That the points are random and follow the densities. The draws are compared with the exact distribution, up to the largest total. Chances are worked out in 64-bit floats.
-- That a seed keeps giving the same points, that numbers on a line are in order of position, and that `NoRoom` comes only when there's no room.
-- That no call panics, and that a listing's steps end. Some arithmetic and the range of each draw's chance are checked at run time, and the tests try the largest grid and total.
+- That the points are random and follow the densities, including that the last of several overlapping regions wins. The draws are compared with the exact distribution, up to the largest total. Chances are worked out in 64-bit floats.
+- That a seed keeps giving the same points. tests/placement.tests pins points from thousands of scatters on 1, 2, 3 and 5 axes, and the tests in src/ pin the draws on both sides of each change of method. An edit that moves only very rare points could still get past them.
+- Grids with more than three axes, of which the tests try only a few.
