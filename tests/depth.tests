@@ -1,7 +1,7 @@
 // No proof covers running out of stack, so these query some very deep trees.
 
-import arrays
 import scatter { Bounds, Region, Scatter }
+import ./model
 
 // The regions close in on the origin, and grow denser so that each still gets some points.
 fn answers_at_the_bottom<n>(levels: Int) -> Bool {
@@ -30,7 +30,7 @@ test "every query reaches a leaf of the largest scatter, with a region on 50 axe
   core = Bounds { low: [Int.min_value() + 1; 50], high: [Int.max_value() - 1; 50] }
   points = Scatter.new(1, grid, Int.max_value(), [Region { bounds: core, density: 2 }])
   position = try points.position(1 << 62)
-  cell = Bounds { low: position, high: arrays.map(position, at => at + 1) }
+  cell = model.box_of(position)
   expect points.count(cell) == 1
   expect points.nth(cell, 0)?.number == 1 << 62
   expect points.points(cell).map(point => point.number) == [1 << 62]

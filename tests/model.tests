@@ -51,6 +51,13 @@ pub fn is_inside<n>(position: [Int; n], box: Bounds<n>) -> Bool {
   true
 }
 
+// Returns the box that has just this cell.
+pub fn box_of<n>(cell: [Int; n]) -> Bounds<n> {
+  var high = cell
+  for axis in 0..n { high[axis] += 1 }
+  Bounds { low: cell, high }
+}
+
 pub fn cells_of<n>(box: Bounds<n>) -> List<[Int; n]> {
   var cells: List<[Int; n]> = [box.low]
   for axis in 0..n {

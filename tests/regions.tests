@@ -1,4 +1,3 @@
-import arrays
 import scatter { Bounds, NoRoom, Region, Scatter }
 import ./model { Density, Patch }
 import ./statistics { is_good_fit }
@@ -21,7 +20,7 @@ fn gives_each_cell_its_share<n>(
 
   weight > 0 and cells.all(cell => {
     share = F64(crowd) * F64(model.density_at(cell, regions, background)) / F64(weight)
-    count = points.count(Bounds { low: cell, high: arrays.map(cell, at => at + 1) })
+    count = points.count(model.box_of(cell))
     (F64(count) - share).abs() <= 7.0 * share.sqrt()
   })
 }
