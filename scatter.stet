@@ -107,12 +107,18 @@ pub fn Scatter.new(
 }
 
 // Returns how many points were defined, including any that have been removed.
-pub fn Scatter.total(self) -> Int { @root.count }
+pub fn Scatter.total(self) -> Int {
+  claim never panics
+  claim terminates
+
+  @root.count
+}
 
 // Returns how many points are left.
 pub fn Scatter.remaining(self) -> Int {
   claim result == @numbers_in(@grid).size
   claim never panics
+  claim terminates
 
   proof selection.all_if_covered(@root, @removed, @grid)
   @total() - @removed.size
