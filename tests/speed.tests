@@ -27,3 +27,43 @@ test "a crowded cell can be mined, nearest first" {
     _ = stars.remove(number)
   }
 }
+
+// A grid's side is from one cell, which has every point, to far more cells than there are points.
+type SideBits = Int where 0 <= it <= 40
+type Number = Int where 0 <= it < trillion - run_size
+
+const trillion = 1_000_000_000_000
+
+// No query can go through this many points quickly.
+const run_size = 50_000
+
+// Removes a run of numbers from the start of some point's cell, and aims every kind of query there.
+fn query_across_a_run<n>(seed: Int, bits: SideBits, chosen: Number) {
+  grid = Bounds { low: [0; n], high: [1 << bits; n] }
+  var points = Scatter.new(seed, grid, trillion)
+  target = points.position(chosen) else panic("it exists")
+  cell = model.box_of(target)
+  first = points.nth(cell, 0)?.number else panic("the chosen point is there")
+  left_in_cell = max(0, points.count(cell) - run_size)
+  after = first + run_size
+  for number in first..after { _ = points.remove(number) }
+
+  expect quickly(() => points.position(first)) is none
+  expect quickly(() => points.count(grid)) == trillion - run_size
+  expect quickly(() => points.nth(grid, first))?.number == after
+  expect quickly(() => points.points(grid, first).get(0))?.number == after
+
+  next_in_cell: Int? = if left_in_cell > 0 { after } else { none }
+  expect quickly(() => points.count(cell)) == left_in_cell
+  expect quickly(() => points.nth(cell, 0))?.number == next_in_cell
+  expect quickly(() => points.points(cell).get(0))?.number == next_in_cell
+
+  [nearest] = quickly(() => points.nearest(target)) else panic("there are points left")
+  expect if left_in_cell > 0 { nearest.number == after } else { nearest.position != target }
+}
+
+test "no query goes through a run of removed points" (seed: Int, bits: SideBits, chosen: Number) {
+  query_across_a_run<1>(seed, bits, chosen)
+  query_across_a_run<2>(seed, bits, chosen)
+  query_across_a_run<3>(seed, bits, chosen)
+}
