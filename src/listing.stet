@@ -16,10 +16,10 @@ pub type Listing<n> {
   // What's still to be searched, with the lowest numbers last.
   pending: List<Stretch<n>>,
 }
-  claim removals.is_ascending(@removed)
+  claim removals.fit(@removed, 0, Int.max_value())
 
 pub fn start<n>(root: Node<n>, removed: [Int], box: Bounds<n>, first: Int) -> Listing<n> {
-  proved require removals.is_ascending(removed)
+  proved require removals.fit(removed, 0, Int.max_value())
 
   claim result.remaining() == points_from(root, removed, box, max(first, root.first))
 
@@ -41,7 +41,9 @@ pub Listing<n> is Iterator {
       invariant @remaining() == (old self).remaining()
       decreases @pending.sum(stretch => nodes_in(stretch.node))
 
-      Stretch { node, first } = try @pending.pop()
+      Stretch { node, first: from } = try @pending.pop()
+      first = removals.next_kept(@removed, from)
+      proof past_the_removed(node, @removed, @box, from, first)
       if first >= node.end() or not @box.overlaps(node.bounds) {
         proof none_if_apart(node, @removed, @box, first)
         continue
@@ -58,7 +60,10 @@ pub Listing<n> is Iterator {
         invariant points_from(node, @removed, @box, number)
           == points_from(node, @removed, @box, first)
 
-        if node.places_in(number, @box) and not removals.has(@removed, number) {
+        if not node.places_in(number, @box) { continue }
+
+        // Most steps stop at `first`, which needs no second search of the removals.
+        if number == first or not removals.has(@removed, number) {
           point = node.point(number)
           @pending.push(Stretch { node, first: number + 1 })
           return point
@@ -110,6 +115,15 @@ proof fn none_if_apart<n>(node: Node<n>, removed: [Int], box: Bounds<n>, first: 
   decreases node.first + node.count - first
 
   if first < node.first + node.count { none_if_apart(node, removed, box, first + 1) }
+}
+
+proof fn past_the_removed<n>(node: Node<n>, removed: [Int], box: Bounds<n>, from: Int, first: Int) {
+  require node.first <= from <= first, every number in from..first { removed.has(number) }
+
+  claim points_from(node, removed, box, from) == points_from(node, removed, box, first)
+  decreases first - from
+
+  if from < first { past_the_removed(node, removed, box, from + 1, first) }
 }
 
 proof fn by_halves<n>(

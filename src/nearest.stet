@@ -98,7 +98,9 @@ fn Search.visit(edit self, branch: Branch<n>) {
     return
   }
 
-  for number in node.first..node.end() {
+  var number = removals.next_kept(removed, node.first)
+  while number < node.end() {
+    invariant node.first <= number and not removed.has(number)
     invariant if is_ready { @continues(old self) }
     invariant if is_ready {
       every candidate in @best.items() {
@@ -113,14 +115,17 @@ fn Search.visit(edit self, branch: Branch<n>) {
       }
     }
 
+    decreases node.end() - number
+
     // A single cell may hold too many points to step through, but they all tie.
     if not @wants(Rank { distance: least, number }) { break }
-    if removals.has(removed, number) { continue }
     position = node.point(number).position
     @offer(Candidate {
       rank: Rank { distance: distance.between(position, @target), number },
       position,
     })
+
+    number = removals.next_kept(removed, number + 1)
   }
 }
 

@@ -32,6 +32,21 @@ pub fn nth_kept(removed: [Int], first: Int, index: Int) -> Int {
   first + index + removed.size.partition_point(at => removed[at] - at <= first + index)
 }
 
+// Returns the lowest number from `first` on that isn't removed, without going through those that
+// are.
+pub fn next_kept(removed: [Int], first: Int) -> Int {
+  claim result >= first
+  claim if is_ascending(removed) {
+    not removed.has(result) and every number in first..result { removed.has(number) }
+  }
+
+  later = removed[rank(removed, first)..]
+  if later.first() != first { return first }
+  run = later.size.partition_point(at => later[at] - at == first)
+  proof all_taken(later, first, run)
+  first + run
+}
+
 // Returns false if it was there already.
 pub fn add(edit removed: List<Int>, number: Int) -> Bool {
   proved require is_ascending(removed)
@@ -71,4 +86,15 @@ pub spec fn is_ascending(removed: [Int]) -> Bool {
 // Whether these could be the removals from the numbers `first..end`.
 pub spec fn fit(removed: [Int], first: Int, end: Int) -> Bool {
   is_ascending(removed) and every number in removed { first <= number < end }
+}
+
+// If the first few numbers are all in a range of just that size, they fill it.
+proof fn all_taken(removed: [Int], first: Int, size: Int) {
+  require 0 <= size <= removed.size
+
+  claim if fit(removed[..size], first, first + size) {
+    every at in 0..size { removed[at] == first + at }
+  }
+
+  if size > 0 { all_taken(removed, first, size - 1) }
 }
