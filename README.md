@@ -44,6 +44,8 @@ A grid has any number of axes, and its coordinates are Ints. A `Bounds` includes
 
 **Densities** are whole numbers, and only their ratios matter. Cells outside every region have the `background` density, which is 1 unless you pass another. Where regions overlap, the last one wins, except that a zero always wins. So to have points only inside your regions, pass `background: 0`, and not a zero region that covers the grid.
 
+**To remove the points in a box,** loop over `points(box).list()`, since a scatter can't change while a listing of it is in use.
+
 **To save a scatter,** keep the arguments of `new` and the list `removed`. Changing any argument, even the total or one region, may move every point.
 
 ## Speed
@@ -58,10 +60,12 @@ Each box's points are divided between its halves by a binomial draw, which depen
 | Counting a box of a billion | 3 µs | 6 ms | 0.1 s |
 | Counting a box of half of them | 4 µs | 0.13 s | 7 s |
 
-- An exact count has to look at the points along a box's edges, so it costs about the square root of the answer on a plane, and its two-thirds power in space. The same goes for `nth`. An edge that's on or beyond the grid's costs nothing. So a box of 2^55 points takes 30 s on a plane, and is out of reach in space.
+- An exact count has to look at the points along a box's edges, so a square costs about the square root of its count, and a cube the two-thirds power. The same goes for `nth`. So a box of 2^55 points takes 30 s on a plane, and is out of reach in space. An edge that's on or beyond the grid's costs nothing.
+- A thin box is all edge, so it's slow to count or list even if it's empty. A slab across the whole of space takes 3 s.
 - `nearest` is fastest if the grid and the regions are roughly square. In space, it takes 25 µs on a grid that's a thousand times wider than it's deep, and 5 s on one that's a trillion times longer than it's wide.
-- Only the regions and the removals are stored. Ten thousand regions take 0.1 s to set up. A removal takes 8 bytes, and time in proportion to the others, which is about 2 µs among 100,000.
-- Overlapping regions cost much more to set up on many axes. Fifteen nested ones take 0.2 s on 8 axes, and over a minute and much memory on 30.
+- `nearest` also has to look all around any hole that removals have left. Taking and removing the nearest 100,000 one at a time takes 6 s on a plane and 40 s in space. Asking for them all at once takes 0.05 s.
+- A removal takes 8 bytes, and time in proportion to the others. That's about 2 µs among 100,000, but a million in random order take over a minute in all.
+- `new` stores the pieces that the regions' edges cut the grid into. Ten thousand small regions take 0.1 s to set up, but regions that cross or nest make many more pieces, and can use up the memory. A thousand roads each way on a plane take 4 s and 1.3 GB, and fifteen nested regions on 12 axes take 15 s and 5 GB.
 
 ## What's proved
 These are proved for grids with one, two and three axes.
@@ -76,12 +80,14 @@ These are proved for grids with one, two and three axes.
 Answers can't depend on the order of queries, since a query only reads the scatter, and the package has no cache and uses no ports.
 
 **Where the proofs stop**
-- `new`, `position`, `count`, `nth` and `nearest` are recursive, and no proof rules out running out of stack. Tests try 20,000 nested regions on a line, and a region on 50 axes.
+- `new`, `position`, `count`, `nth` and `nearest` are recursive, and no proof rules out running out of stack. Tests try 20,000 nested regions on a line, and a region on 50 axes. On 2,000 axes, `new` does run out.
 - `new` divides one big integer by another to get each chance, and Stet's `big` makes no claim about that division. So the result's range is checked at run time, and `new` would panic if it were wrong.
+- A negative total, density or limit is the caller's mistake, and panics if the compiler doesn't catch it.
 - Nothing is proved about how much time or memory a call takes.
 - The proofs assume the claims of std and `big`, and take `Bounds.has` as the meaning of being in a box. Tests compare that with a plain version.
 
 ## What's only tested
 - That the points are random and follow the densities, including that the last of several overlapping regions wins. The draws are compared with the exact distribution, up to the largest total. Chances are worked out in 64-bit floats.
 - That a seed keeps giving the same points. tests/placement.tests pins points from thousands of scatters on 1, 2, 3 and 5 axes, and the tests in src/ pin the draws on both sides of each change of method. An edit that moves only very rare points could still get past them.
+- That a query jumps over a run of removed numbers, and doesn't go through them.
 - Grids with more than three axes, of which the tests try only a few.

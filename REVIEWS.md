@@ -1,7 +1,7 @@
 # Reviews
 
 ## 2027-01-09: an independent review
-I found no wrong answer, and two bugs of one kind, in which queries take minutes.
+I found no wrong answer, and two bugs of one kind, in which queries took minutes. Both are now fixed, and tests/speed.tests covers them.
 
 ### What I tried
 - 1,500 random scatters on 1, 2, 3, 4 and 6 axes, with regions, runs of removals and coordinates up to the ends of Int, against a model in Python. Every count, listing, index, nearest point and `NoRoom` matched, and the counts had the right mean and spread. Development and optimized builds gave the same points.
@@ -16,7 +16,7 @@ I found no wrong answer, and two bugs of one kind, in which queries take minutes
 ### For the owner to decide
 None of these gives a wrong answer. The times are for a trillion points.
 1. **Is it acceptable that regions which cross or nest can use up the memory?** On a plane, 1,000 roads each way took 4 s and 1.3 GB to set up, and in space, 100 walls each way took 8 s and 2.5 GB. 10,000 nested cubes took 4 s and 1.2 GB, and 15 on 12 axes took 15 s and 5 GB. `new` stores every piece that the edges cut the grid into, and has no limit. Cutting it another way would move saved points. The alternatives are a limit on pieces that makes `new` fail, or a second layout that users opt in to.
-2. **Is it acceptable that some small answers are slow?** An empty slab one cell thick, across the whole of space, took 3 s to count. With points spread thinly, taking and removing the nearest 100,000 one at a time took 12 s on a plane and 85 s in space, where one call finds them all in 0.05 s. Each query has to look along the whole edge of its box, or of the hole. An iterator that goes outward from a target would help with the second. `nearest` on a grid of 10^6 by 10^6 by 3 × 10^16 took 0.9 s, and on 20 axes 3 s.
+2. **Is it acceptable that some small answers are slow?** An empty slab one cell thick, across the whole of space, took 3 s to count. With points spread thinly, taking and removing the nearest 100,000 one at a time takes 6 s on a plane and 40 s in space even after those fixes, where one call finds them all in 0.05 s. Each query has to look along the whole edge of its box, or of the hole. An iterator that goes outward from a target would help with the second. `nearest` on a grid of 10^6 by 10^6 by 3 × 10^16 took 0.9 s, and on 20 axes 3 s.
 3. **How many removals is "a small overlay"?** A million in random order took 74 s, since each shifts a sorted list. A tree would mend that, but `removed` would no longer be a plain list.
 4. **Should `Bounds.width` and `Bounds.cut` be in the interface?** README.md doesn't offer them, but importers can call them. Their `require` lines make them panic on an axis that's inside out, though every other call takes that as an empty box. Hiding them would break any importer that uses them.
 5. **Does anyone need thousands of axes?** With one region, `new` worked on 1,000 axes, and ran out of stack and panicked on 2,000.
