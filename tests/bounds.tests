@@ -1,0 +1,59 @@
+import scatter { Bounds, Scatter }
+
+const inside_out = Bounds { low: [9, 0], high: [3, 10] }
+const sector = Bounds { low: [0, 0], high: [10, 10] }
+
+fn counts_of(parts: (Bounds<2>, Bounds<2>)) -> (Int, Int) {
+  points = Scatter.new(1, Bounds { low: [0, 0], high: [100, 100] }, 1000)
+  (points.count(parts.0), points.count(parts.1))
+}
+
+test "a box has no width on an axis that's inside out, and keeps its width on the others" {
+  expect inside_out.width(0) == 0
+  expect inside_out.width(1) == 10
+}
+
+test "a box that's inside out is cut into two empty ones" {
+  (axis, at) = each((0, 5), (1, 50))
+  (lower, upper) = inside_out.cut(axis, at)
+  expect lower.is_empty() and upper.is_empty()
+}
+
+test "a cut beyond a box leaves all of it in the first part" {
+  (lower, upper) = sector.cut(0, 25)
+  expect lower == sector and upper.is_empty()
+  expect counts_of((lower, upper)) == (8, 0)
+}
+
+test "a cut before a box leaves all of it in the second part" {
+  (lower, upper) = sector.cut(1, -3)
+  expect lower.is_empty() and upper == sector
+  expect counts_of((lower, upper)) == (0, 8)
+}
+
+test "the parts of a cut through a box meet at the cut" {
+  (lower, upper) = sector.cut(0, 4)
+  expect lower == Bounds { low: [0, 0], high: [4, 10] }
+  expect upper == Bounds { low: [4, 0], high: [10, 10] }
+  expect counts_of((lower, upper)) == (3, 5)
+}
+
+test "the widest box is measured exactly" {
+  widest = Bounds { low: [Int.min_value()], high: [Int.max_value()] }
+  expect widest.width(0) == 18_446_744_073_709_551_615
+}
+
+test "inside out, the widest box has no width and no part with a cell" {
+  box = Bounds { low: [Int.max_value()], high: [Int.min_value()] }
+  expect box.width(0) == 0
+  (lower, upper) = box.cut(0, each(Int.min_value(), 0, Int.max_value()))
+  expect lower.is_empty() and upper.is_empty()
+}
+
+test "a box can be cut at the smallest and the largest Int" {
+  box = Bounds { low: [0], high: [10] }
+  (before, from_smallest) = box.cut(0, Int.min_value())
+  expect before.is_empty() and from_smallest == box
+  (up_to_largest, beyond) = box.cut(0, Int.max_value())
+  expect up_to_largest == box and beyond.is_empty()
+}
