@@ -40,6 +40,29 @@ pub fn list_of<n>(points: Scatter<n>, box: Bounds<n>) -> List<Point<n>> {
   points.points(box).list()
 }
 
+// No box and no coordinate makes a call on a box panic. A function's own claim couldn't say so,
+// since it leaves out whatever that function's `require` does.
+pub fn call_on_any_box<n>(box: Bounds<n>, other: Bounds<n>, cell: [Int; n], axis: Int, at: Int) {
+  require 0 <= axis < n
+
+  claim never panics
+  claim terminates
+
+  _ = (box.is_empty(), box.has(cell), box.overlaps(other), box.covers(other))
+  _ = (box.width(axis), box.cut(axis, at))
+}
+
+// The two parts of a cut share no cell, and together have exactly the cells of the box.
+pub fn parts_of<n>(box: Bounds<n>, axis: Int, at: Int) -> [Bounds<n>; 2] {
+  require 0 <= axis < n
+
+  claim tiles(result, box)
+  claim never panics
+
+  (lower, upper) = box.cut(axis, at)
+  [lower, upper]
+}
+
 // Generic code is proved only for the sizes that something calls it with.
 pub fn on_a_line(grid: Bounds<1>, regions: [Region<1>]) { call_everything(grid, regions) }
 pub fn on_a_plane(grid: Bounds<2>, regions: [Region<2>]) { call_everything(grid, regions) }
@@ -52,6 +75,8 @@ fn call_everything<n>(grid: Bounds<n>, regions: [Region<n>]) {
   var listing = points.points(grid)
   _ = listing.next()
   _ = (counts_add_up(points, [grid], grid), list_of(points, grid))
+  call_on_any_box(grid, grid, grid.low, 0, 0)
+  _ = parts_of(grid, 0, 0)
 }
 
 // Whether each cell of the whole is in just one of the parts, and no other cell is in any.

@@ -29,6 +29,23 @@ internal fn Bounds.is_before(self, other: Bounds<n>) -> Bool {
 pub fn Bounds.cut(self, axis: Int, at: Int) -> (Bounds<n>, Bounds<n>) {
   require 0 <= axis < n, @low[axis] <= at <= @high[axis]
 
+  claim every cell: [Int; n] {
+    result.0.has(cell) == (@has(cell) and cell[axis] < at)
+      and result.1.has(cell) == (@has(cell) and cell[axis] >= at)
+  }
+
+  // A part that the cut takes nothing from is the box itself.
+  claim if at >= @high[axis] { result.0 == self }
+  claim if at <= @low[axis] { result.1 == self }
+
+  // A cut between the box's edges only moves one edge of each part, even if a part has no cells.
+  claim if @low[axis] <= at <= @high[axis] {
+    result.0.low == @low and result.1.high == @high and every other in 0..n {
+      result.0.high[other] == (if other == axis { at } else { @high[other] })
+        and result.1.low[other] == (if other == axis { at } else { @low[other] })
+    }
+  }
+
   claim result.0.girth(n) == @girth(n) - (@high[axis] - at)
   claim result.1.girth(n) == @girth(n) - (at - @low[axis])
 
@@ -43,6 +60,8 @@ pub fn Bounds.cut(self, axis: Int, at: Int) -> (Bounds<n>, Bounds<n>) {
 // Returns the number of cells along an axis, which may be too many for an Int.
 pub fn Bounds.width(self, axis: Int) -> u64 {
   require 0 <= axis < n, @low[axis] <= @high[axis]
+
+  claim result == max(0, @high[axis] - @low[axis])
 
   u64(i128(@high[axis]) - @low[axis])
 }

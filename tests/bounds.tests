@@ -1,4 +1,5 @@
 import scatter { Bounds, Scatter }
+import ./model { is_inside }
 
 const inside_out = Bounds { low: [9, 0], high: [3, 10] }
 const sector = Bounds { low: [0, 0], high: [10, 10] }
@@ -56,4 +57,49 @@ test "a box can be cut at the smallest and the largest Int" {
   expect before.is_empty() and from_smallest == box
   (up_to_largest, beyond) = box.cut(0, Int.max_value())
   expect up_to_largest == box and beyond.is_empty()
+}
+
+// Four coordinates are enough to put two boxes' edges in every order, flat and inside out included.
+fn small_boxes() -> List<Bounds<2>> {
+  corners = model.cells_of(Bounds { low: [0, 0], high: [4, 4] })
+  corners.flat_map(low => corners.map(high => Bounds { low, high }))
+}
+
+fn cells_in(box: Bounds<2>) -> List<[Int; 2]> {
+  model.cells_of(Bounds { low: [-1, -1], high: [5, 5] }).filter(cell => is_inside(cell, box))
+}
+
+test "every cut of every small box sorts its cells by their coordinate" {
+  axis = each(0, 1)
+  at = each(-1..5)
+  for box in small_boxes() {
+    (lower, upper) = box.cut(axis, at)
+    expect cells_in(lower) == cells_in(box).filter(cell => cell[axis] < at)
+    expect cells_in(upper) == cells_in(box).filter(cell => cell[axis] >= at)
+  }
+}
+
+test "the other calls on every small box agree with its cells" {
+  boxes = small_boxes().map(box => (box, cells_in(box)))
+  for (box, cells) in boxes {
+    expect box.is_empty() == cells.is_empty()
+    for (other, other_cells) in boxes {
+      expect box.has(other.low) == cells.has(other.low)
+      expect box.overlaps(other) == other_cells.any(cell => cells.has(cell))
+
+      // For a box with no cells, `covers` goes by its edges.
+      if other_cells.is_empty() { continue }
+      expect box.covers(other) == other_cells.all(cell => cells.has(cell))
+    }
+  }
+}
+
+// The proofs stop at three axes.
+test "a box on five axes is measured and cut with any coordinates" (box: Bounds<5>, at: Int) {
+  for axis in 0..5 {
+    expect i128(box.width(axis)) == max(0, i128(box.high[axis]) - box.low[axis])
+    (lower, upper) = box.cut(axis, at)
+    expect i128(lower.width(axis)) + upper.width(axis) == box.width(axis)
+    expect box.covers(lower) and box.covers(upper) and not lower.overlaps(upper)
+  }
 }
