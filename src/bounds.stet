@@ -25,9 +25,10 @@ internal fn Bounds.is_before(self, other: Bounds<n>) -> Bool {
   n.any_below(axis => @high[axis] <= other.low[axis])
 }
 
-// Returns the cells whose coordinate on this axis is less than `at`, and then the rest.
+// Returns the cells whose coordinate on this axis is less than `at`, and then the rest. A part
+// with no cells may be any empty box.
 pub fn Bounds.cut(self, axis: Int, at: Int) -> (Bounds<n>, Bounds<n>) {
-  require 0 <= axis < n, @low[axis] <= at <= @high[axis]
+  require 0 <= axis < n
 
   claim every cell: [Int; n] {
     result.0.has(cell) == (@has(cell) and cell[axis] < at)
@@ -46,6 +47,14 @@ pub fn Bounds.cut(self, axis: Int, at: Int) -> (Bounds<n>, Bounds<n>) {
     }
   }
 
+  if @low[axis] > @high[axis] { return (self, self) }
+  @cut_within(axis, at.clamp(@low[axis], @high[axis]))
+}
+
+// The same, for a cut between the box's edges, which spares a query those tests at each node.
+internal fn Bounds.cut_within(self, axis: Int, at: Int) -> (Bounds<n>, Bounds<n>) {
+  require 0 <= axis < n, @low[axis] <= at <= @high[axis]
+
   claim result.0.girth(n) == @girth(n) - (@high[axis] - at)
   claim result.1.girth(n) == @girth(n) - (at - @low[axis])
 
@@ -57,11 +66,19 @@ pub fn Bounds.cut(self, axis: Int, at: Int) -> (Bounds<n>, Bounds<n>) {
   (lower, upper)
 }
 
-// Returns the number of cells along an axis, which may be too many for an Int.
+// Returns the number of cells along an axis, which may be too many for an Int. It's 0 if the box is
+// flat or inside out on that axis, whatever it is on the others.
 pub fn Bounds.width(self, axis: Int) -> u64 {
-  require 0 <= axis < n, @low[axis] <= @high[axis]
+  require 0 <= axis < n
 
   claim result == max(0, @high[axis] - @low[axis])
+
+  if @low[axis] > @high[axis] { 0 } else { @span(axis) }
+}
+
+// The same, for an axis that isn't inside out, which spares a query that test at each node.
+internal fn Bounds.span(self, axis: Int) -> u64 {
+  require 0 <= axis < n, @low[axis] <= @high[axis]
 
   u64(i128(@high[axis]) - @low[axis])
 }

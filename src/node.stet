@@ -76,8 +76,8 @@ pub fn Node.halves(self) -> Halves<n>? {
   if @count <= (if n == 1 { 1 } else { max_placed }) { return none }
 
   axis = try @axis_to_cut()
-  width = @bounds.width(axis)
-  (lower, upper) = @bounds.cut(axis, @bounds.low[axis] + Int(width / 2))
+  width = @bounds.span(axis)
+  (lower, upper) = @bounds.cut_within(axis, @bounds.low[axis] + Int(width / 2))
   lower_count = binomial.draw(@dice.fork(0), @count, lower_share(width))
   next_axis = axis + 1
   Halves {
@@ -119,7 +119,7 @@ fn Node.axis_to_cut(self) -> Int? {
 
   for turn in 0..n {
     axis = (@next_axis + turn) % n
-    if @bounds.width(axis) > 1 { return axis }
+    if @bounds.span(axis) > 1 { return axis }
   }
 
   none

@@ -78,7 +78,7 @@ fn survey<n>(bounds: Bounds<n>, regions: [Region<n>]) -> Zone<n>? {
   cut = choose_cut(bounds, visible)
     else return Zone { bounds, weight: volume(bounds).mul_int(top.density), layout: :even }
 
-  (lower_bounds, upper_bounds) = bounds.cut(cut.axis, cut.at)
+  (lower_bounds, upper_bounds) = bounds.cut_within(cut.axis, cut.at)
   proof by_parts(bounds, lower_bounds, upper_bounds, visible)
   lower = survey(lower_bounds, visible) else return survey(upper_bounds, visible)
   upper = survey(upper_bounds, visible) else return lower
