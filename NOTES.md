@@ -18,10 +18,11 @@
 9. I'm only told that there's no room if I asked for points and no cell may hold one.
 10. Every call ends, and none panics.
 11. A query doesn't go one by one through a run of points that I removed.
+12. No box and no coordinate makes a call on a box panic.
+13. The two parts of a cut share no cell, and together have exactly the cells of the box.
 
 ## Other rules
 - A region may be empty or reach beyond the grid. Only its cells on the grid count.
 - A total of zero needs no room, so it's accepted even on an empty grid.
 - A negative total, density or limit is the caller's mistake, which its type refuses. A negative number or index just finds nothing.
-- Calling `Bounds.width` or `Bounds.cut` on an axis that's inside out is the caller's mistake too, and panics.
 - Since a box leaves out its `high`, no point has the largest Int as a coordinate.

@@ -42,6 +42,17 @@ A grid has any number of axes, and its coordinates are Ints. A `Bounds` includes
 | `remove(number)`, `restore(number)` | Take a point out of every answer, and put it back. No other point moves or changes its number. |
 | `total()`, `remaining()`, `removed`, `grid` | Give the number defined, the number left, the removed numbers and the grid. |
 
+These are the calls on a `Bounds`. Each takes any box and any coordinates. Axes are numbered from 0.
+
+| Call | What it does |
+|-|-|
+| `is_empty()` | Says whether the box has no cells. |
+| `has(position)` | Says whether a cell is in it. |
+| `overlaps(other)` | Says whether two boxes share a cell. |
+| `covers(other)` | Says whether none of the other's edges is outside this box's. It goes by the edges even if the other is empty. |
+| `width(axis)` | Returns `high` less `low` on that axis, as a `u64`, or 0 if that's negative. The other axes don't matter. |
+| `cut(axis, at)` | Returns two boxes: the cells whose coordinate on that axis is less than `at`, and then the rest. A part with no cells may be any empty box, so test it with `is_empty()`. |
+
 **Densities** are whole numbers, and only their ratios matter. Cells outside every region have the `background` density, which is 1 unless you pass another. Where regions overlap, the last one wins, except that a zero always wins. So to have points only inside your regions, pass `background: 0`, and not a zero region that covers the grid.
 
 **To remove the points in a box,** loop over `points(box).list()`, since a scatter can't change while a listing of it is in use.
@@ -75,19 +86,22 @@ These are proved for grids with one, two and three axes.
 - `count`, `points` and `nth` give just what you'd get by checking every point's position against the box and leaving out the removed ones. So a listing matches its count, `remaining` is the grid's count, and the counts of disjoint boxes add up to that of their union (proved.stet).
 - `nearest` gives the nearest points that haven't been removed, in order, by exact distance.
 - Removing or restoring a point changes nothing about any other.
-- Every call in the table above ends, and so does a listing and each of its steps. None panics, except as the next list says.
+- `width` and `cut` give just what their table says, for any box and any `at`. So the two parts of a cut share no cell, and together have exactly the cells of the box (proved.stet).
+- A cut that's between the box's edges, or on one, only moves one edge of each part to `at`. One that misses the box gives the box itself as one part.
+- Every call in the two tables above ends, and so does a listing and each of its steps. None panics, except as the next list says. No box and no coordinate makes a call on a box panic (proved.stet).
 
 Answers can't depend on the order of queries, since a query only reads the scatter, and the package has no cache and uses no ports.
 
 **Where the proofs stop**
 - `new`, `position`, `count`, `nth` and `nearest` are recursive, and no proof rules out running out of stack. Tests try 20,000 nested regions on a line, and a region on 50 axes. On 2,000 axes, `new` does run out.
 - `new` divides one big integer by another to get each chance, and Stet's `big` makes no claim about that division. So the result's range is checked at run time, and `new` would panic if it were wrong.
-- A negative total, density or limit is the caller's mistake, and panics if the compiler doesn't catch it.
+- A negative total, density or limit is the caller's mistake, as is an axis that the box doesn't have. Each panics if the compiler doesn't catch it.
 - Nothing is proved about how much time or memory a call takes.
 - The proofs assume the claims of std and `big`, and take `Bounds.has` as the meaning of being in a box. Tests compare that with a plain version.
 
 ## What's only tested
 - That the points are random and follow the densities, including that the last of several overlapping regions wins. The draws are compared with the exact distribution, up to the largest total. Chances are worked out in 64-bit floats.
 - That a seed keeps giving the same points. tests/placement.tests pins points from thousands of scatters on 1, 2, 3 and 5 axes, and the tests in src/ pin the draws on both sides of each change of method. An edit that moves only very rare points could still get past them.
+- That `is_empty`, `has`, `overlaps` and `covers` give the right answers. They're compared with the cells of every pair of small boxes on a plane, except for whether a box covers an empty one.
 - That a query jumps over a run of removed numbers, and doesn't go through them.
 - Grids with more than three axes, of which the tests try only a few.
