@@ -1,10 +1,7 @@
 # Notes
 
 ## Open questions
-- **What density applies where regions overlap?** SPEC.md doesn't say. A zero always wins, since it promises that such a region holds no points. Otherwise the region that's listed last wins.
-- **May two points share a cell?** Yes. Binomial draws place each point independently, so each has a number that tells it from the others.
-- **Does a removal renumber the other points?** No, since a game would save those numbers.
-- **How many removals and regions must it take?** SPEC.md only says "a small overlay". There's no limit on either, so a million removals are slow, and thousands of crossing regions can use up the memory. REVIEWS.md has the alternatives, and three smaller questions.
+None.
 
 ## Rules that must always hold
 1. There are exactly as many points as I asked for, less those that I removed, and all are on the grid.
@@ -16,7 +13,7 @@
 7. No point is nearer than the ones that I'm told are nearest.
 8. On a line, the numbers are in order of position.
 9. I'm only told that there's no room if I asked for points and no cell may hold one.
-10. Every call ends, and none panics.
+10. Every call ends, and none panics, unless I pass a negative total, density or limit, or an axis that the box doesn't have. The other exceptions are that `new` can run out of stack on thousands of axes, or on hundreds with many regions, and that memory can run out.
 11. A query doesn't go one by one through a run of points that I removed.
 12. No box and no coordinate makes a call on a box panic.
 13. The two parts of a cut share no cell, and together have exactly the cells of the box.
@@ -25,4 +22,8 @@
 - A region may be empty or reach beyond the grid. Only its cells on the grid count.
 - A total of zero needs no room, so it's accepted even on an empty grid.
 - A negative total, density or limit is the caller's mistake, which its type refuses. A negative number or index just finds nothing.
+- A small overlay is about 100,000 removals. More are allowed, and may be slow. `removed` stays a plain list.
+- Regions have no limit and no second layout, even though they can use up the memory.
+- Grids with thousands of axes needn't work.
+- A query may cost as much as the edge of its box, or of the hole that removals have left, however small its answer is.
 - Since a box leaves out its `high`, no point has the largest Int as a coordinate.

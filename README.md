@@ -57,7 +57,7 @@ These are the calls on a `Bounds`. Each takes any box and any coordinates. Axes 
 
 **To remove the points in a box,** loop over `points(box).list()`, since a scatter can't change while a listing of it is in use.
 
-**To save a scatter,** keep the arguments of `new` and the list `removed`. Changing any argument, even the total or one region, may move every point.
+**To save a scatter,** keep the arguments of `new` and the list `removed`. To load it, call `new` and `remove` each of those numbers, in the list's own order. A million take 0.07 s that way, and about 70 s in scattered order. Changing any argument, even the total or one region, may move every point.
 
 ## Speed
 Each box's points are divided between its halves by a binomial draw, which depends only on the seed and on which box it is. A query descends only where it looks. These times are from bench/main.stet, on one core, with a trillion points.
@@ -73,6 +73,7 @@ Each box's points are divided between its halves by a binomial draw, which depen
 
 - An exact count has to look at the points along a box's edges, so a square costs about the square root of its count, and a cube the two-thirds power. The same goes for `nth`. So a box of 2^55 points takes 30 s on a plane, and is out of reach in space. An edge that's on or beyond the grid's costs nothing.
 - A thin box is all edge, so it's slow to count or list even if it's empty. A slab across the whole of space takes 3 s.
+- A listing searches its box's edges again each time that it starts. Taking the first point of a small box's listing and removing it, 100,000 times, takes 10 s on a plane and 39 s in space. So pass the next number as `first`, which takes 0.4 s.
 - `nearest` is fastest if the grid and the regions are roughly square. In space, it takes 25 µs on a grid that's a thousand times wider than it's deep, and 5 s on one that's a trillion times longer than it's wide.
 - `nearest` also has to look all around any hole that removals have left. Taking and removing the nearest 100,000 one at a time takes 6 s on a plane and 40 s in space. Asking for them all at once takes 0.05 s.
 - A removal takes 8 bytes, and time in proportion to the others. That's about 2 µs among 100,000, but a million in random order take over a minute in all.
@@ -93,7 +94,7 @@ These are proved for grids with one, two and three axes.
 Answers can't depend on the order of queries, since a query only reads the scatter, and the package has no cache and uses no ports.
 
 **Where the proofs stop**
-- `new`, `position`, `count`, `nth` and `nearest` are recursive, and no proof rules out running out of stack. Tests try 20,000 nested regions on a line, and a region on 50 axes. On 2,000 axes, `new` does run out.
+- `new`, `position`, `count`, `nth` and `nearest` are recursive, and no proof rules out running out of stack. Tests try 20,000 nested regions on a line, and a region on 50 axes. `new` does run out with one region on 2,000 axes, four nested ones on 1,000, or a thousand on 500.
 - `new` divides one big integer by another to get each chance, and Stet's `big` makes no claim about that division. So the result's range is checked at run time, and `new` would panic if it were wrong.
 - A negative total, density or limit is the caller's mistake, as is an axis that the box doesn't have. Each panics if the compiler doesn't catch it.
 - Nothing is proved about how much time or memory a call takes.

@@ -6,14 +6,16 @@ I found no wrong answer, and two bugs of one kind, in which queries took minutes
 ### What I tried
 - 1,500 random scatters on 1, 2, 3, 4 and 6 axes, with regions, runs of removals and coordinates up to the ends of Int, against a model in Python. Every count, listing, index, nearest point and `NoRoom` matched, and the counts had the right mean and spread. Development and optimized builds gave the same points.
 - README.md's example, as an importer, and no axes, 100,000 copies of a region, a million nearest points, crowded cells that tie, and targets far off the grid.
-- Each gap that README.md names. `big`'s division matched Python's to the last bit on 20,000 pairs, and the others are under "For the owner to decide".
+- Each gap that README.md names. `big`'s division matched Python's to the last bit on 20,000 pairs, and the others are under "What the owner was asked".
 - What the claims permit. They fix every answer once the points are placed. But they'd allow any placing among the cells that have room, which the tests cover, and any amount of time, which nothing covered.
 
 ### Bugs
 1. **A listing slows down with each point that's removed from its start.** Define a billion timestamps on `[0]` to `[31_536_000_000]` with seed 1. Take `points(grid).get(0)`, remove it, and repeat, which is the obvious way to use them up, since Stet refuses a removal inside a `for` over a listing. 100,000 rounds should take under a second, as they do with `nth(grid, 0)` (0.36 s). But 10,000 took 5 s, 20,000 took 22 s, and 100,000 hadn't finished after nine minutes.
 2. **So does `nearest`, where a cell is crowded.** Define a trillion points on `[0, 0]` to `[1000, 1000]` with seed 1. Take `nearest([7, 7])`, remove it, and repeat, as README.md and the demo do. Each answer is just the cell's next number, so 100,000 rounds should take under a second. They took 123 s.
 
-### For the owner to decide
+### What the owner was asked
+The owner has answered all five, and NOTES.md and README.md have the rules. `width` and `cut` stay in the interface, and now take any box.
+
 None of these gives a wrong answer. The times are for a trillion points.
 1. **Is it acceptable that regions which cross or nest can use up the memory?** On a plane, 1,000 roads each way took 4 s and 1.3 GB to set up, and in space, 100 walls each way took 8 s and 2.5 GB. 10,000 nested cubes took 4 s and 1.2 GB, and 15 on 12 axes took 15 s and 5 GB. `new` stores every piece that the edges cut the grid into, and has no limit. Cutting it another way would move saved points. The alternatives are a limit on pieces that makes `new` fail, or a second layout that users opt in to.
 2. **Is it acceptable that some small answers are slow?** An empty slab one cell thick, across the whole of space, took 3 s to count. With points spread thinly, taking and removing the nearest 100,000 one at a time takes 6 s on a plane and 40 s in space even after those fixes, where one call finds them all in 0.05 s. Each query has to look along the whole edge of its box, or of the hole. An iterator that goes outward from a target would help with the second. `nearest` on a grid of 10^6 by 10^6 by 3 × 10^16 took 0.9 s, and on 20 axes 3 s.
