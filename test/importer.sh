@@ -21,6 +21,8 @@ fn main() {
   var stars = Scatter.new(42, grid, 1000, [Region { bounds: core, density: 50 }])
   for star in stars.nearest([7; 4], 3) { _ = stars.remove(star.number) }
   _ = (stars.restore(1), stars.position(1), stars.nth(core, 1))
+  (near, far) = core.cut(3, stars.remaining())
+  _ = (near.width(3), far.is_empty(), near.has(core.low), near.overlaps(far), core.covers(far))
   Console.print("{stars.points(core).count()} {stars.count(core)} {stars.remaining()}")
 }
 END
