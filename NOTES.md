@@ -17,6 +17,9 @@ None.
 11. A query doesn't go one by one through a run of points that I removed.
 12. No box and no coordinate makes a call on a box panic.
 13. The two parts of a cut share no cell, and together have exactly the cells of the box.
+14. A scan has exactly the points left whose true distance is in its range, for every centre and radius. So its listing matches its count, and the counts of a circle and of the rings around it add up exactly to the whole.
+15. Going outward gives each point that's left exactly once, in the same order as asking for the nearest, wherever I stop and resume.
+16. A scan costs its edges, and not its contents or its hole. Going outward works points out as I need them, and resuming doesn't go through the points that I've passed.
 
 ## Other rules
 - A region may be empty or reach beyond the grid. Only its cells on the grid count.
@@ -25,5 +28,6 @@ None.
 - A small overlay is about 100,000 removals. More are allowed, and may be slow. `removed` stays a plain list.
 - Regions have no limit and no second layout, even though they can use up the memory.
 - Grids with thousands of axes needn't work.
-- A query may cost as much as the edge of its box, or of the hole that removals have left, however small its answer is.
+- A query may cost as much as the edge of its box or scan, of the circle that it resumes from, or of the hole that removals have left, however small its answer is.
+- A point that I restore after I've passed it, going outward, isn't given when I resume.
 - Since a box leaves out its `high`, no point has the largest Int as a coordinate.
