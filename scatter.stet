@@ -12,6 +12,7 @@ import ./src/nearest
 import ./src/node { Node }
 import ./src/regions { bad_quotient, may_hold, plant }
 import ./src/removals
+import ./src/scan
 import ./src/selection
 
 // A weight that's relative to the other densities. Zero means no points at all.
@@ -19,6 +20,10 @@ pub type Density = regions.Density
 
 // The cells from `low` up to `high` on each axis, including `low` and not `high`.
 pub type Bounds<n> = bounds.Bounds<n>
+
+// The cells that are at most `radius` from `centre` in a straight line, and more than
+// `inner_radius` from it if you give one, such as `Scan { centre: [0, 0], radius: 500 }`.
+pub type Scan<n> = scan.Scan<n>
 
 // A point's `number` and its `position`.
 pub type Point<n> = node.Point<n>

@@ -24,6 +24,14 @@ pub fn between<n>(one: [Int; n], other: [Int; n]) -> Distance {
   Distance { high: high + (low >> 64), low: u64.wrap(low) }
 }
 
+// Whether this distance is at most a length. None is, if that's negative.
+pub fn Distance.is_within(self, length: Int) -> Bool {
+  claim result == (length >= 0 and @value() <= length * length)
+
+  square = i128(length) * length
+  length >= 0 and self <= Distance { high: square >> 64, low: u64.wrap(square) }
+}
+
 // Returns the distance to the nearest cell of a box.
 pub fn to_box<n>(box: Bounds<n>, target: [Int; n]) -> Distance {
   require not box.is_empty()

@@ -2,7 +2,7 @@
 // every point's position, and share no code with the package's searches.
 
 import big
-import scatter { Bounds, NoRoom, Point, Region, Scatter }
+import scatter { Bounds, NoRoom, Point, Region, Scan, Scatter }
 
 // With so few coordinates, boxes often overlap, and points often share a cell or tie.
 pub type Coordinate = Int where -12 <= it <= 12
@@ -10,6 +10,9 @@ pub type Total = Int where 0 <= it <= 400
 pub data Corners<n> { one: [Coordinate; n], other: [Coordinate; n] }
 pub type Density = Int where 0 <= it <= 5
 pub data Patch<n> { corners: Corners<n>, density: Density }
+
+pub type Radius = Int where -2 <= it <= 30
+pub data Ring<n> { centre: [Coordinate; n], one: Radius, other: Radius }
 
 pub data World<n> {
   seed: Int,
@@ -28,6 +31,17 @@ pub fn Corners.box(self) -> Bounds<n> {
   }
 
   box
+}
+
+// Returns the whole circle, the ring between the two radii, and the same ring inside out.
+pub fn Ring.scans(self) -> [Scan<n>; 3] {
+  var centre = [0; n]
+  for axis in 0..n { centre[axis] = @centre[axis] }
+  [
+    Scan { centre, radius: @one },
+    Scan { centre, radius: max(@one, @other), inner_radius: min(@one, @other) },
+    Scan { centre, radius: min(@one, @other), inner_radius: max(@one, @other) },
+  ]
 }
 
 pub fn Patch.region(self) -> Region<n> { Region { bounds: @corners.box(), density: @density } }
@@ -49,6 +63,23 @@ pub fn is_inside<n>(position: [Int; n], box: Bounds<n>) -> Bool {
   }
 
   true
+}
+
+fn squared_distance<n>(one: [Int; n], other: [Int; n]) -> big.Integer {
+  var squared = big.Integer.from_int(0)
+  for axis in 0..n {
+    gap = big.Integer.from_int(one[axis]).sub_int(other[axis])
+    squared = squared.add(gap.mul(gap))
+  }
+
+  squared
+}
+
+pub fn is_in_range<n>(position: [Int; n], scan: Scan<n>) -> Bool {
+  if scan.radius < 0 or scan.inner_radius >= scan.radius { return false }
+  squared = squared_distance(position, scan.centre)
+  squared.compare(squared_distance([scan.radius], [0])) <= 0
+    and (scan.inner_radius < 0 or squared.compare(squared_distance([scan.inner_radius], [0])) > 0)
 }
 
 // Returns the box that has just this cell.
@@ -87,15 +118,8 @@ pub fn points_in<n>(points: Scatter<n>, box: Bounds<n>) -> List<Point<n>> {
 
 // Returns all the points, with the nearest first.
 pub fn by_distance<n>(points: Scatter<n>, target: [Int; n]) -> List<Point<n>> {
-  var measured = points_in(points, points.grid).map(point => {
-    var squared = big.Integer.from_int(0)
-    for axis in 0..n {
-      gap = big.Integer.from_int(point.position[axis]).sub_int(target[axis])
-      squared = squared.add(gap.mul(gap))
-    }
-
-    (squared, point)
-  })
+  var measured = points_in(points, points.grid)
+    .map(point => { (squared_distance(point.position, target), point) })
 
   // The sort is stable, so ties stay in order of number.
   measured.sort_with((one, other) => one.0.compare(other.0) < 0)
