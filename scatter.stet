@@ -32,7 +32,7 @@ pub type Point<n> = node.Point<n>
 pub type Region<n> = regions.Region<n>
 
 // An iterator over points.
-pub type Listing<n> = listing.Listing<n>
+pub type Listing<n> = listing.Listing<n, Bounds<n>>
 
 pub type Count = Int where it >= 0
 

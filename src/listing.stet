@@ -1,32 +1,32 @@
-// Lists the points in a box, working each one out only when it's asked for.
+// Lists the points in a shape, working each one out only when it's asked for.
 
-import ./bounds { Bounds }
 import ./node { Halves, Node, Point }
 import ./removals
 import ./selection { is_selected }
+import ./shape { Shape }
 
 // A node's points from the number `first` on.
 type Stretch<n> { node: Node<n>, first: Int }
   claim @node.first <= @first
 
-// An iterator over the points in a box, in order of number.
-pub type Listing<n> {
-  box: Bounds<n>,
+// An iterator over the points in a shape, in order of number.
+pub type Listing<n, S: Shape<n>> {
+  shape: S,
   removed: [Int],
   // What's still to be searched, with the lowest numbers last.
   pending: List<Stretch<n>>,
 }
   claim removals.fit(@removed, 0, Int.max_value())
 
-pub fn start<n>(root: Node<n>, removed: [Int], box: Bounds<n>, first: Int) -> Listing<n> {
+pub fn start<n, S: Shape<n>>(root: Node<n>, removed: [Int], shape: S, first: Int) -> Listing<n, S> {
   proved require removals.fit(removed, 0, Int.max_value())
 
-  claim result.remaining() == points_from(root, removed, box, max(first, root.first))
+  claim result.remaining() == points_from(root, removed, shape, max(first, root.first))
 
-  Listing { box, removed, pending: [Stretch { node: root, first: max(first, root.first) }] }
+  Listing { shape, removed, pending: [Stretch { node: root, first: max(first, root.first) }] }
 }
 
-pub Listing<n> is Iterator {
+pub Listing<n, S> is Iterator {
   fn next(edit self) -> Point<n>? {
     claim if result is some(point) {
       (old self).remaining() == [point] + @remaining()
@@ -43,24 +43,24 @@ pub Listing<n> is Iterator {
 
       Stretch { node, first: from } = try @pending.pop()
       first = removals.next_kept(@removed, from)
-      proof past_the_removed(node, @removed, @box, from, first)
-      if first >= node.end() or not @box.overlaps(node.bounds) {
-        proof none_if_apart(node, @removed, @box, first)
+      proof past_the_removed(node, @removed, @shape, from, first)
+      if first >= node.end() or not @shape.may_overlap(node.bounds) {
+        proof none_if_apart(node, @removed, @shape, first)
         continue
       }
 
       if node.halves() is some(halves) {
-        proof by_halves(node, halves, @removed, @box, first)
+        proof by_halves(node, halves, @removed, @shape, first)
         @pending.push(Stretch { node: halves.upper, first: max(first, halves.upper.first) })
         @pending.push(Stretch { node: halves.lower, first })
         continue
       }
 
       for number in first..node.end() {
-        invariant points_from(node, @removed, @box, number)
-          == points_from(node, @removed, @box, first)
+        invariant points_from(node, @removed, @shape, number)
+          == points_from(node, @removed, @shape, first)
 
-        if not node.places_in(number, @box) { continue }
+        if not @shape.has_point(node, number) { continue }
 
         // Most steps stop at `first`, which needs no second search of the removals.
         if number == first or not removals.has(@removed, number) {
@@ -76,12 +76,16 @@ pub Listing<n> is Iterator {
 // The claims are written in terms of these definitions, which are never compiled.
 
 // The points that it has yet to give.
-pub spec fn Listing.remaining(self) -> [Point<n>] { points_pending(@pending, @removed, @box) }
+pub spec fn Listing.remaining(self) -> [Point<n>] { points_pending(@pending, @removed, @shape) }
 
-spec fn points_pending<n>(pending: [Stretch<n>], removed: [Int], box: Bounds<n>) -> [Point<n>] {
+spec fn points_pending<n>(
+  pending: [Stretch<n>],
+  removed: [Int],
+  shape: any Shape<n>,
+) -> [Point<n>] {
   top = pending.last() else return []
-  points_from(top.node, removed, box, top.first)
-    + points_pending(pending[..pending.size - 1], removed, box)
+  points_from(top.node, removed, shape, top.first)
+    + points_pending(pending[..pending.size - 1], removed, shape)
 }
 
 // How many nodes a tree has, which is the most that a step could visit in it.
@@ -97,66 +101,72 @@ spec fn nodes_in<n>(node: Node<n>) -> Int {
 pub spec fn points_from<n>(
   node: Node<n>,
   removed: [Int],
-  box: Bounds<n>,
+  shape: any Shape<n>,
   first: Int,
 ) -> [Point<n>] {
   decreases node.first + node.count - first
 
   if first < node.first or first >= node.first + node.count { return [] }
-  rest = points_from(node, removed, box, first + 1)
-  if not is_selected(node, removed, box, first) { return rest }
+  rest = points_from(node, removed, shape, first + 1)
+  if not is_selected(node, removed, shape, first) { return rest }
   [Point { number: first, position: node.position_of(first) }] + rest
 }
 
-proof fn none_if_apart<n>(node: Node<n>, removed: [Int], box: Bounds<n>, first: Int) {
-  require first >= node.first + node.count or not box.overlaps(node.bounds)
+proof fn none_if_apart<n>(node: Node<n>, removed: [Int], shape: any Shape<n>, first: Int) {
+  require first >= node.first + node.count or not shape.may_overlap(node.bounds)
 
-  claim points_from(node, removed, box, first).size == 0
+  claim points_from(node, removed, shape, first).size == 0
   decreases node.first + node.count - first
 
-  if first < node.first + node.count { none_if_apart(node, removed, box, first + 1) }
+  if first < node.first + node.count { none_if_apart(node, removed, shape, first + 1) }
 }
 
-proof fn past_the_removed<n>(node: Node<n>, removed: [Int], box: Bounds<n>, from: Int, first: Int) {
+proof fn past_the_removed<n>(
+  node: Node<n>,
+  removed: [Int],
+  shape: any Shape<n>,
+  from: Int,
+  first: Int,
+) {
   require node.first <= from <= first, every number in from..first { removed.has(number) }
 
-  claim points_from(node, removed, box, from) == points_from(node, removed, box, first)
+  claim points_from(node, removed, shape, from) == points_from(node, removed, shape, first)
   decreases first - from
 
-  if from < first { past_the_removed(node, removed, box, from + 1, first) }
+  if from < first { past_the_removed(node, removed, shape, from + 1, first) }
 }
 
 proof fn by_halves<n>(
   node: Node<n>,
   halves: Halves<n>,
   removed: [Int],
-  box: Bounds<n>,
+  shape: any Shape<n>,
   first: Int,
 ) {
   require node.halves() is some(actual) and identical(actual, halves), node.first <= first
 
-  claim points_from(node, removed, box, first)
-    == points_from(halves.lower, removed, box, first)
-      + points_from(halves.upper, removed, box, max(first, halves.upper.first))
+  claim points_from(node, removed, shape, first)
+    == points_from(halves.lower, removed, shape, first)
+      + points_from(halves.upper, removed, shape, max(first, halves.upper.first))
   decreases node.first + node.count - first
 
-  if first < node.first + node.count { by_halves(node, halves, removed, box, first + 1) }
+  if first < node.first + node.count { by_halves(node, halves, removed, shape, first + 1) }
 }
 
 // The points are those of the selected numbers, each at its own position.
-pub proof fn are_selected<n>(node: Node<n>, removed: [Int], box: Bounds<n>, first: Int) {
+pub proof fn are_selected<n>(node: Node<n>, removed: [Int], shape: any Shape<n>, first: Int) {
   require node.first <= first
 
-  spec points = points_from(node, removed, box, first)
+  spec points = points_from(node, removed, shape, first)
 
   claim points.map(point => point.number) == range_list(first, node.first + node.count)
-    .filter(number => is_selected(node, removed, box, number))
+    .filter(number => is_selected(node, removed, shape, number))
   claim every point in points { point.position == node.position_of(point.number) }
 
   decreases node.first + node.count - first
 
   if first < node.first + node.count {
-    are_selected(node, removed, box, first + 1)
+    are_selected(node, removed, shape, first + 1)
     range_list_join(first, first + 1, node.first + node.count)
   }
 }

@@ -1,50 +1,56 @@
-// Defines which points a box selects, by looking at every number in turn. Counting, listing and
+// Defines which points a shape selects, by looking at every number in turn. Counting, listing and
 // indexing are each proved to agree with this. Nothing here is compiled.
 
-import ./bounds { Bounds }
 import ./node { Halves, Node }
 import ./removals
+import ./shape { Shape }
 
-pub spec fn is_selected<n>(node: Node<n>, removed: [Int], box: Bounds<n>, number: Int) -> Bool {
-  box.has(node.position_of(number)) and not removed.has(number)
+pub spec fn is_selected<n>(
+  node: Node<n>,
+  removed: [Int],
+  shape: any Shape<n>,
+  number: Int,
+) -> Bool {
+  shape.has(node.position_of(number)) and not removed.has(number)
 }
 
-// The numbers of a node's points that are in the box and haven't been removed, in order.
-pub spec fn selected<n>(node: Node<n>, removed: [Int], box: Bounds<n>) -> [Int] {
+// The numbers of a node's points that are in the shape and haven't been removed, in order.
+pub spec fn selected<n>(node: Node<n>, removed: [Int], shape: any Shape<n>) -> [Int] {
   range_list(node.first, node.first + node.count)
-    .filter(number => is_selected(node, removed, box, number))
+    .filter(number => is_selected(node, removed, shape, number))
 }
 
-pub proof fn none_if_apart<n>(node: Node<n>, removed: [Int], box: Bounds<n>) {
-  require not box.overlaps(node.bounds)
+pub proof fn none_if_apart<n>(node: Node<n>, removed: [Int], shape: any Shape<n>) {
+  require not shape.may_overlap(node.bounds)
 
-  claim selected(node, removed, box).size == 0
+  claim selected(node, removed, shape).size == 0
 }
 
-pub proof fn all_if_covered<n>(node: Node<n>, removed: [Int], box: Bounds<n>) {
-  require box.covers(node.bounds), removals.fit(removed, node.first, node.first + node.count)
+pub proof fn all_if_covered<n>(node: Node<n>, removed: [Int], shape: any Shape<n>) {
+  require shape.covers(node.bounds), removals.fit(removed, node.first, node.first + node.count)
 
-  claim selected(node, removed, box).size == node.count - removed.size
+  claim selected(node, removed, shape).size == node.count - removed.size
 
-  covered_below(node, removed, box, node.first + node.count, removed.size)
+  covered_below(node, removed, shape, node.first + node.count, removed.size)
 }
 
-// The points that are selected below `end` are those in the box, less the removed ones in the box.
-pub proof fn less_the_removed<n>(node: Node<n>, removed: [Int], box: Bounds<n>, end: Int) {
+// The points that are selected below `end` are those in the shape, less the removed ones in the
+// shape.
+pub proof fn less_the_removed<n>(node: Node<n>, removed: [Int], shape: any Shape<n>, end: Int) {
   require node.first <= end, removals.fit(removed, node.first, end)
 
-  claim range_list(node.first, end).count(number => is_selected(node, removed, box, number))
-    == range_list(node.first, end).count(number => box.has(node.position_of(number)))
-      - removed.count(number => box.has(node.position_of(number)))
+  claim range_list(node.first, end).count(number => is_selected(node, removed, shape, number))
+    == range_list(node.first, end).count(number => shape.has(node.position_of(number)))
+      - removed.count(number => shape.has(node.position_of(number)))
   decreases end - node.first
 
   if end == node.first { return }
   earlier = if removed.last() == end - 1 { removed[..removed.size - 1] } else { removed }
-  less_the_removed(node, earlier, box, end - 1)
+  less_the_removed(node, earlier, shape, end - 1)
   count_same(
     range_list(node.first, end - 1),
-    number => is_selected(node, removed, box, number),
-    number => is_selected(node, earlier, box, number),
+    number => is_selected(node, removed, shape, number),
+    number => is_selected(node, earlier, shape, number),
   )
 }
 
@@ -53,7 +59,7 @@ pub proof fn by_halves<n>(
   halves: Halves<n>,
   removed: [Int],
   middle: Int,
-  box: Bounds<n>,
+  shape: any Shape<n>,
 ) {
   require node.halves() is some(actual) and identical(actual, halves)
   require removals.fit(removed, node.first, node.first + node.count), 0 <= middle <= removed.size
@@ -61,22 +67,22 @@ pub proof fn by_halves<n>(
 
   claim removals.fit(removed[..middle], halves.lower.first, halves.upper.first)
   claim removals.fit(removed[middle..], halves.upper.first, node.first + node.count)
-  claim selected(node, removed, box)
-    == selected(halves.lower, removed[..middle], box)
-      + selected(halves.upper, removed[middle..], box)
+  claim selected(node, removed, shape)
+    == selected(halves.lower, removed[..middle], shape)
+      + selected(halves.upper, removed[middle..], shape)
 
   lower = range_list(node.first, halves.upper.first)
   upper = range_list(halves.upper.first, node.first + node.count)
   range_list_join(node.first, halves.upper.first, node.first + node.count)
   filter_same(
     lower,
-    number => is_selected(node, removed, box, number),
-    number => is_selected(halves.lower, removed[..middle], box, number),
+    number => is_selected(node, removed, shape, number),
+    number => is_selected(halves.lower, removed[..middle], shape, number),
   )
   filter_same(
     upper,
-    number => is_selected(node, removed, box, number),
-    number => is_selected(halves.upper, removed[middle..], box, number),
+    number => is_selected(node, removed, shape, number),
+    number => is_selected(halves.upper, removed[middle..], shape, number),
   )
 }
 
@@ -84,34 +90,36 @@ pub proof fn by_halves<n>(
 pub proof fn covered_below<n>(
   node: Node<n>,
   removed: [Int],
-  box: Bounds<n>,
+  shape: any Shape<n>,
   end: Int,
   skipped: Int,
 ) {
-  require box.covers(node.bounds), removals.fit(removed, node.first, node.first + node.count)
+  require shape.covers(node.bounds), removals.fit(removed, node.first, node.first + node.count)
   require node.first <= end <= node.first + node.count, 0 <= skipped <= removed.size
   require every at, number in removed { (at < skipped) == (number < end) }
 
-  claim range_list(node.first, end).count(number => is_selected(node, removed, box, number))
+  claim range_list(node.first, end).count(number => is_selected(node, removed, shape, number))
     == end - node.first - skipped
 
-  less_the_removed(node, removed[..skipped], box, end)
-  prove every number in node.first..end { box.has(node.position_of(number)) }
-  prove removed[..skipped].count(number => box.has(node.position_of(number))) == skipped
+  less_the_removed(node, removed[..skipped], shape, end)
+  prove every number in node.first..end { shape.has(node.position_of(number)) }
+  prove removed[..skipped].count(number => shape.has(node.position_of(number))) == skipped
   count_same(
     range_list(node.first, end),
-    number => is_selected(node, removed, box, number),
-    number => is_selected(node, removed[..skipped], box, number),
+    number => is_selected(node, removed, shape, number),
+    number => is_selected(node, removed[..skipped], shape, number),
   )
 }
 
 // A selected point's index is the count of those that are selected below it.
-pub proof fn index_of<n>(node: Node<n>, removed: [Int], box: Bounds<n>, number: Int) {
-  require node.first <= number < node.first + node.count, is_selected(node, removed, box, number)
+pub proof fn index_of<n>(node: Node<n>, removed: [Int], shape: any Shape<n>, number: Int) {
+  require node.first <= number < node.first + node.count, is_selected(node, removed, shape, number)
 
-  spec index = range_list(node.first, number).count(other => is_selected(node, removed, box, other))
+  spec index =
+    range_list(node.first, number).count(other => is_selected(node, removed, shape, other))
 
-  claim index < selected(node, removed, box).size and selected(node, removed, box)[index] == number
+  claim index < selected(node, removed, shape).size
+    and selected(node, removed, shape)[index] == number
 
   end = node.first + node.count
   range_list_join(node.first, number + 1, end)
