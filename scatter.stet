@@ -188,6 +188,15 @@ pub fn Scatter.nth(self, box: Bounds<n>, index: Int) -> Point<n>? {
   }
 }
 
+// Returns how many points are in a scan, which may reach beyond the grid.
+pub fn Scatter.count_within(self, scan: Scan<n>) -> Int {
+  claim result == @numbers_within(scan, 0).size
+  claim never panics except ["deep recursion"]
+  claim terminates
+
+  counting.count(Branch(@root, @removed), scan)
+}
+
 // Returns the `limit` points that are nearest to a position in a straight line, or all of them if
 // there are fewer. The nearest is first, and a tie goes to the lower number. The position may be
 // off the grid.
@@ -254,6 +263,12 @@ pub spec fn Scatter.numbers_in(self, box: Bounds<n>) -> [Int] { @numbers_from(bo
 pub spec fn Scatter.numbers_from(self, box: Bounds<n>, first: Int) -> [Int] {
   range_list(first, @total())
     .filter(number => box.has(@position_of(number)) and not @removed.has(number))
+}
+
+// The numbers of the points that are in a scan and haven't been removed, in order from `first`.
+pub spec fn Scatter.numbers_within(self, scan: Scan<n>, first: Int) -> [Int] {
+  range_list(first, @total())
+    .filter(number => scan.has(@position_of(number)) and not @removed.has(number))
 }
 
 // Whether one point is nearer to the target than another, or is as near and has a lower number.

@@ -54,6 +54,29 @@ pub fn to_box<n>(box: Bounds<n>, target: [Int; n]) -> Distance {
   between(cell, target)
 }
 
+// Returns the distance to the farthest cell of a box.
+pub fn across_box<n>(box: Bounds<n>, target: [Int; n]) -> Distance {
+  require not box.is_empty()
+
+  claim every position: [Int; n] {
+    if box.has(position) { squared(position, target, n) <= result.value() }
+  }
+
+  var cell = box.low
+  for axis in 0..n {
+    last = box.high[axis] - 1
+    if i128(last) - target[axis] > i128(target[axis]) - box.low[axis] { cell[axis] = last }
+  }
+
+  prove every position: [Int; n] {
+    if box.has(position) { squared(position, target, n) <= squared(cell, target, n) }
+  } by {
+    if box.has(position) { nearer_on_each_axis(position, cell, target, n) }
+  }
+
+  between(cell, target)
+}
+
 // The claims are written in terms of these definitions, which are never compiled.
 
 pub spec fn Distance.value(self) -> Int { @high * (1 << 64) + @low }
@@ -68,7 +91,7 @@ pub spec fn squared<n>(one: [Int; n], other: [Int; n], axes: Int) -> Int {
 proof fn nearer_on_each_axis<n>(near: [Int; n], far: [Int; n], target: [Int; n], axes: Int) {
   require 0 <= axes <= n
   require every axis in 0..n {
-    target[axis] <= near[axis] <= far[axis] or far[axis] <= near[axis] <= target[axis]
+    (near[axis] - target[axis]).abs() <= (far[axis] - target[axis]).abs()
   }
 
   claim squared(near, target, axes) <= squared(far, target, axes)

@@ -116,6 +116,11 @@ pub fn points_in<n>(points: Scatter<n>, box: Bounds<n>) -> List<Point<n>> {
   found
 }
 
+// Returns the points in a scan, in order of number.
+pub fn points_within<n>(points: Scatter<n>, scan: Scan<n>) -> List<Point<n>> {
+  points_in(points, points.grid).filter(point => is_in_range(point.position, scan))
+}
+
 // Returns all the points, with the nearest first.
 pub fn by_distance<n>(points: Scatter<n>, target: [Int; n]) -> List<Point<n>> {
   var measured = points_in(points, points.grid)
