@@ -31,8 +31,11 @@ pub type Point<n> = node.Point<n>
 // A box with its own `density`, such as `Region { bounds: core, density: 50 }`.
 pub type Region<n> = regions.Region<n>
 
-// An iterator over points.
+// An iterator over the points in a box.
 pub type Listing<n> = listing.Listing<n, Bounds<n>>
+
+// An iterator over the points in a scan.
+pub type ScanListing<n> = listing.Listing<n, Scan<n>>
 
 pub type Count = Int where it >= 0
 
@@ -195,6 +198,36 @@ pub fn Scatter.count_within(self, scan: Scan<n>) -> Int {
   claim terminates
 
   counting.count(Branch(@root, @removed), scan)
+}
+
+// Goes through the points in a scan, in order of number, as `points` does for a box. To resume,
+// pass the number after the last one that you saw.
+pub fn Scatter.points_within(self, scan: Scan<n>, first: Int = 0) -> ScanListing<n> {
+  claim result.remaining().map(point => point.number) == @numbers_within(scan, max(first, 0))
+  claim every point in result.remaining() { point.position == @position_of(point.number) }
+  claim never panics
+  claim terminates
+
+  proof listing.are_selected(@root, @removed, scan, max(first, 0))
+  listing.start(@root, @removed, scan, first)
+}
+
+// Returns the point at this index of a scan's listing, counting from 0, or none if there isn't one.
+// It takes about as long as `count_within` at most, however large the index is.
+pub fn Scatter.nth_within(self, scan: Scan<n>, index: Int) -> Point<n>? {
+  claim (result is not none) == (0 <= index < @numbers_within(scan, 0).size)
+  claim if result is some(point) {
+    point.number == @numbers_within(scan, 0)[index] and point.position == @position_of(point.number)
+  }
+
+  claim never panics except ["deep recursion"]
+  claim terminates
+
+  if index >= 0 and indexing.find(Branch(@root, @removed), scan, index) is :found(point) {
+    point
+  } else {
+    none
+  }
 }
 
 // Returns the `limit` points that are nearest to a position in a straight line, or all of them if

@@ -64,7 +64,13 @@ fn galaxy<n>() -> Scatter<n> {
 }
 
 test "a circle of a billion points" {
-  expect galaxy<2>().count_within(Scan { centre: [1234, 5678], radius: 35_000_000 }) == 962_074_702
+  stars = galaxy<2>()
+  circle = Scan { centre: [1234, 5678], radius: 35_000_000 }
+  expect stars.count_within(circle) == 962_074_702
+
+  last = try stars.nth_within(circle, 962_074_701)
+  expect stars.points_within(circle, last.number).list() == [last]
+  expect stars.nth_within(circle, 962_074_702) is none
 }
 
 test "a ball of a billion points, a smaller one, and the shell between them" {

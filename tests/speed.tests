@@ -1,6 +1,6 @@
 // No proof covers how long a query takes, so these limit it.
 
-import scatter { Bounds, Scatter }
+import scatter { Bounds, Scan, Scatter }
 import tasks
 import ./model
 
@@ -58,6 +58,11 @@ fn query_across_a_run<n>(seed: Int, bits: SideBits, chosen: Number) {
   expect quickly(() => points.nth(cell, 0))?.number == next_in_cell
   expect quickly(() => points.points(cell).get(0))?.number == next_in_cell
 
+  scan = Scan { centre: target, radius: 0 }
+  expect quickly(() => points.count_within(scan)) == left_in_cell
+  expect quickly(() => points.nth_within(scan, 0))?.number == next_in_cell
+  expect quickly(() => points.points_within(scan).get(0))?.number == next_in_cell
+
   [nearest] = quickly(() => points.nearest(target)) else panic("there are points left")
   expect if left_in_cell > 0 { nearest.number == after } else { nearest.position != target }
 }
@@ -66,4 +71,36 @@ test "no query goes through a run of removed points" (seed: Int, bits: SideBits,
   query_across_a_run<1>(seed, bits, chosen)
   query_across_a_run<2>(seed, bits, chosen)
   query_across_a_run<3>(seed, bits, chosen)
+}
+
+test "a scan doesn't cost its contents or its hole" {
+  points = Scatter.new(1, Bounds { low: [0; 3], high: [1_000_000; 3] }, trillion)
+
+  // These edges are off the grid.
+  all = Scan { centre: [500_000; 3], radius: 900_000 }
+  expect quickly(() => points.count_within(all)) == trillion
+  expect quickly(() => points.nth_within(all, trillion - 1))?.number == trillion - 1
+  expect quickly(() => points.points_within(all, trillion - 1).count()) == 1
+
+  // One ring has the grid in its hole, and the others have no cells.
+  none_at_all = each(
+    Scan { ..all, radius: Int.max_value(), inner_radius: all.radius },
+    Scan { ..all, radius: 400_000, inner_radius: 400_000 },
+    Scan { ..all, radius: 400_000, inner_radius: 400_001 },
+    Scan { ..all, radius: -400_000 },
+  )
+  expect quickly(() => points.count_within(none_at_all)) == 0
+  expect quickly(() => points.nth_within(none_at_all, 0)) is none
+  expect quickly(() => points.points_within(none_at_all).count()) == 0
+}
+
+test "a ring doesn't go through the crowded cells that it leaves out" {
+  points = Scatter.new(1, Bounds { low: [0, 0], high: [3, 3] }, trillion)
+  corners = Scan { centre: [1, 1], radius: 2, inner_radius: 1 }
+  count = quickly(() => points.count_within(corners))
+  expect count == [[0, 0], [0, 2], [2, 0], [2, 2]].sum(cell => points.count(model.box_of(cell)))
+  expect quickly(() => points.nth_within(corners, count - 1))?.position == [2, 2]
+
+  after_one = points.count(model.box_of([0, 0]))
+  expect quickly(() => points.points_within(corners, after_one).get(0))?.position == [0, 2]
 }
