@@ -10,6 +10,7 @@ import ./src/indexing
 import ./src/listing
 import ./src/nearest
 import ./src/node { Node }
+import ./src/outward
 import ./src/regions { bad_quotient, may_hold, plant }
 import ./src/removals
 import ./src/scan
@@ -36,6 +37,9 @@ pub type Listing<n> = listing.Listing<n, Bounds<n>>
 
 // An iterator over the points in a scan.
 pub type ScanListing<n> = listing.Listing<n, Scan<n>>
+
+// An iterator over points, with the nearest to a target first.
+pub type Outward<n> = outward.Outward<n>
 
 pub type Count = Int where it >= 0
 
@@ -256,6 +260,12 @@ pub fn Scatter.nearest(self, target: [Int; n], limit: Count = 1) -> List<Point<n
   claim terminates
 
   nearest.find(Branch(@root, @removed), target, limit)
+}
+
+// Goes through all the points that are left, in the same order as `nearest`. It works them out as
+// it goes, so stop when you like.
+pub fn Scatter.outward(self, target: [Int; n]) -> Outward<n> {
+  outward.start(@root, @removed, target)
 }
 
 // Leaves a point out of every later answer. The others keep their numbers and positions. Returns

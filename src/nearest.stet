@@ -8,9 +8,9 @@ import ./removals
 import ./selection
 
 // Points are ranked by distance, and then by number.
-data Rank { distance: Distance, number: Int }
+pub data Rank { distance: Distance, number: Int }
 
-Rank is Ordered
+pub Rank is Ordered
 
 data Candidate<n> { rank: Rank, position: [Int; n] }
 

@@ -1,6 +1,6 @@
 // No proof covers running out of stack, so these query some very deep trees.
 
-import scatter { Bounds, Region, Scatter }
+import scatter { Bounds, Region, Scan, Scatter }
 import ./model
 
 // The regions close in on the origin, and grow denser so that each still gets some points.
@@ -16,6 +16,8 @@ fn answers_at_the_bottom<n>(levels: Int) -> Bool {
   points.count(cell) > 0
     and points.nth(cell, 0) == first
     and points.nearest(cell.low) == [first]
+    and points.outward(cell.low).get(0) == first
+    and points.nth_within(Scan { centre: cell.low, radius: 0 }, 0) == first
     and points.position(first.number) == cell.low
 }
 

@@ -65,6 +65,7 @@ fn query_across_a_run<n>(seed: Int, bits: SideBits, chosen: Number) {
 
   [nearest] = quickly(() => points.nearest(target)) else panic("there are points left")
   expect if left_in_cell > 0 { nearest.number == after } else { nearest.position != target }
+  expect quickly(() => points.outward(target).get(0)) == nearest
 }
 
 test "no query goes through a run of removed points" (seed: Int, bits: SideBits, chosen: Number) {
