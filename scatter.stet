@@ -264,8 +264,11 @@ pub fn Scatter.nearest(self, target: [Int; n], limit: Count = 1) -> List<Point<n
 
 // Goes through all the points that are left, in the same order as `nearest`. It works them out as
 // it goes, so stop when you like.
-pub fn Scatter.outward(self, target: [Int; n]) -> Outward<n> {
-  outward.start(@root, @removed, target)
+//
+// To resume, pass the number of the last point that you saw as `after`, even if you've since
+// removed it. A number that never existed finds nothing.
+pub fn Scatter.outward(self, target: [Int; n], after: Int? = none) -> Outward<n> {
+  outward.start(@root, @removed, target, after)
 }
 
 // Leaves a point out of every later answer. The others keep their numbers and positions. Returns

@@ -1,7 +1,7 @@
 // Goes through all the points, nearest first, working each one out only when it's asked for. It
 // always opens the waiting node that could have the nearest point.
 
-import ./distance
+import ./distance { Distance }
 import ./nearest { Rank }
 import ./node { Node, Point }
 import ./removals
@@ -18,11 +18,18 @@ pub type Outward<n> {
 }
   claim removals.fit(@removed, 0, Int.max_value())
 
-pub fn start<n>(root: Node<n>, removed: [Int], target: [Int; n]) -> Outward<n> {
+// Starts with the nearest point, or with the one that follows the point numbered `after`.
+pub fn start<n>(root: Node<n>, removed: [Int], target: [Int; n], after: Int?) -> Outward<n> {
   proved require removals.fit(removed, 0, Int.max_value())
 
   var outward = Outward { target, removed, pending: Heap() }
-  outward.add(root)
+  if after is not some(number) {
+    outward.add(root, Rank { distance: Distance { high: 0, low: 0 }, number: 0 })
+  } else if root.first <= number < root.end() {
+    reached = distance.between(root.locate(number), target)
+    outward.add(root, Rank { distance: reached, number: number + 1 })
+  }
+
   outward
 }
 
@@ -31,8 +38,8 @@ pub Outward<n> is Iterator {
     loop {
       Part { node, from } = try @pending.pop(is_sooner)
       if node.halves() is some(halves) {
-        @add(halves.lower)
-        @add(halves.upper)
+        @add(halves.lower, from)
+        @add(halves.upper, from)
         continue
       }
 
@@ -47,12 +54,20 @@ pub Outward<n> is Iterator {
   }
 }
 
-// Adds a node to those that are waiting, unless it has no points left.
-fn Outward.add(edit self, take node: Node<n>) {
+// Adds those of a node's points that rank no earlier than `from`, if it could have any.
+fn Outward.add(edit self, take node: Node<n>, from: Rank) {
   number = removals.next_kept(@removed, node.first)
   if number >= node.end() { return }
-  from = Rank { distance: distance.to_box(node.bounds, @target), number }
-  @pending.push(Part { node, from }, is_sooner)
+
+  earliest = Rank { distance: distance.to_box(node.bounds, @target), number }
+  if from <= earliest {
+    @pending.push(Part { node, from: earliest }, is_sooner)
+    return
+  }
+
+  // This is how a search that resumes passes over what's inside its circle.
+  latest = Rank { distance: distance.across_box(node.bounds, @target), number: node.end() - 1 }
+  if from <= latest { @pending.push(Part { node, from }, is_sooner) }
 }
 
 // Returns the point of a leaf that has just this rank, if there is one.

@@ -22,6 +22,49 @@ test "so is going across the largest grid, on five axes" (seed: Int, target: [In
   expect goes_like_the_model(Scatter.new(seed, grid, 100), target)
 }
 
+// Resumes after each point in turn, whether or not it has been removed.
+fn resumes_like_the_model<n>(world: World<n>, target: [Int; n]) -> Bool {
+  points = world.scatter()
+  var rest = model.by_distance(points, target)
+  for point in model.by_distance(World { ..world, removed: [] }.scatter(), target) {
+    if rest.first() == point { rest.remove(0) }
+    if first_few(points.outward(target, point.number), 3)
+        != rest.first_items(3).map(next => next.number) {
+      return false
+    }
+
+    if point.number % 50 == 0 and points.outward(target, point.number).list() != rest {
+      return false
+    }
+  }
+
+  [-1, world.total, Int.min_value(), Int.max_value()].all(
+    number => points.outward(target, number).get(0) is none
+  )
+}
+
+test "resuming on a line is the model's" (world: World<1>, x: Coordinate) {
+  expect resumes_like_the_model(world, [x])
+}
+
+test "resuming on a plane is the model's" (world: World<2>, x: Coordinate, y: Coordinate) {
+  expect resumes_like_the_model(world, [x, y])
+}
+
+test "resuming in space is the model's, from anywhere" (world: World<3>, target: [Int; 3]) {
+  expect resumes_like_the_model(world, target)
+}
+
+test "crowded cells that tie are resumed in order of number, up to the largest" {
+  points = Scatter.new(10, Bounds { low: [0, 0], high: [2, 2] }, Int.max_value())
+  second_cell = try points.nth(Bounds { low: [1, 0], high: [2, 1] }, 0)
+  expect first_few(points.outward([-5, -5], second_cell.number - 1), 1) == [second_cell.number]
+  expect points.outward([-5, -5], Int.max_value() - 3).map(point => point.number)
+    == [Int.max_value() - 2, Int.max_value() - 1]
+  expect first_few(points.outward([5, 5], Int.max_value() - 1), 1)
+    == [points.count(model.box_of([0, 0]))]
+}
+
 test "an empty grid has nothing to go through" {
   points = Scatter.new(1, Bounds { low: [5, 5], high: [0, 9] }, 0)
   expect points.outward([0, 0]).get(0) is none
@@ -53,4 +96,20 @@ test "going outward through a thousand points" {
   expect first_few(points.outward([50, 50]), 11)
     == [402, 744, 231, 222, 232, 393, 746, 397, 584, 230, 398]
   expect points.outward([50, 50]).count() == 1000
+}
+
+test "resuming among a thousand points" {
+  points = thousand()
+  expect first_few(points.outward([50, 50], 222), 3) == [232, 393, 746]
+  expect points.outward([50, 50], each(-1, 1000)).get(0) is none
+}
+
+test "resuming after a point that has been removed, and again once it's restored" {
+  var points = thousand()
+  expect points.remove(222) and points.remove(393)
+  expect first_few(points.outward([50, 50], 222), 3) == [232, 746, 397]
+
+  expect points.restore(222) and points.restore(393)
+  expect first_few(points.outward([50, 50], 222), 3) == [232, 393, 746]
+  expect points.outward([50, 50]).list() == thousand().outward([50, 50]).list()
 }

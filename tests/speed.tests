@@ -66,6 +66,7 @@ fn query_across_a_run<n>(seed: Int, bits: SideBits, chosen: Number) {
   [nearest] = quickly(() => points.nearest(target)) else panic("there are points left")
   expect if left_in_cell > 0 { nearest.number == after } else { nearest.position != target }
   expect quickly(() => points.outward(target).get(0)) == nearest
+  expect quickly(() => points.outward(target, first).get(0)) == nearest
 }
 
 test "no query goes through a run of removed points" (seed: Int, bits: SideBits, chosen: Number) {
@@ -104,4 +105,32 @@ test "a ring doesn't go through the crowded cells that it leaves out" {
 
   after_one = points.count(model.box_of([0, 0]))
   expect quickly(() => points.points_within(corners, after_one).get(0))?.position == [0, 2]
+}
+
+test "going outward starts and resumes at once, though a cell holds half a trillion" {
+  points = Scatter.new(1, Bounds { low: [0, 0], high: [2, 1] }, trillion)
+  expect first_two(points, none) == [(499_999_766_975, [1, 0]), (499_999_766_976, [1, 0])]
+  expect first_two(points, 999_999_999_999) == [(0, [0, 0]), (1, [0, 0])]
+  expect first_two(points, 499_999_766_974).is_empty()
+  expect first_two(points, 777_777_777_777)
+    == [(777_777_777_778, [1, 0]), (777_777_777_779, [1, 0])]
+}
+
+fn first_two(points: Scatter<2>, after: Int?) -> List<(Int, [Int; 2])> {
+  quickly(() => {
+    var outward = points.outward([5, 0], after)
+    [outward.next(), outward.next()].filter_map(
+      found => found.map(point => (point.number, point.position))
+    )
+  })
+}
+
+test "resuming doesn't go through the points that it has passed" {
+  // A line's circle has no edge to speak of, and nor has one that only cuts a corner.
+  line = Scatter.new(1, Bounds { low: [0], high: [1 << 60] }, trillion)
+  expect quickly(() => line.outward([0], trillion / 2).get(0))?.number == trillion / 2 + 1
+
+  square = Scatter.new(1, Bounds { low: [0, 0], high: [1 << 60, 1 << 60] }, trillion)
+  [in_corner] = square.nearest([1 << 60, 1 << 60]) else panic("there are points")
+  expect quickly(() => square.outward([0, 0], in_corner.number).count()) < 10
 }
