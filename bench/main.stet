@@ -1,7 +1,8 @@
 // Times each kind of query on a trillion points.
 
+import math { pi }
 import random
-import scatter { Bounds, Region, Scatter }
+import scatter { Bounds, Region, Scan, Scatter }
 
 const trillion = 1_000_000_000_000
 const side = 1_000_000_000_000_000
@@ -45,6 +46,43 @@ fn time_queries<n>(points: Scatter<n>) {
       runs,
       run => points.count(cube<n>(side / 7 + run * 999_999_937, width)),
     )
+  }
+
+  time_scans(points)
+  time_outward(points)
+}
+
+// Returns a scan near the middle of the grid that holds about this many points.
+fn scan_holding<n>(points: F64, run: Int) -> Scan<n> {
+  unit_volume = [2.0, pi, pi * 4.0 / 3.0][n - 1]
+  Scan { centre: [side / 2 + run * 999_999_937; n], radius: width_holding(points / unit_volume, n) }
+}
+
+fn time_scans<n>(points: Scatter<n>) {
+  time("list a million of a scan", 3, run => {
+    points.points_within(scan_holding<n>(1e9, run)).get(1_000_000)?.number else 0
+  })
+
+  time("count a scan of a thousand", 1000, run => points.count_within(scan_holding<n>(1e3, run)))
+  time("count a scan of a billion", 3, run => points.count_within(scan_holding<n>(1e9, run)))
+  time("nth near the end of it", 3, run => {
+    points.nth_within(scan_holding<n>(1e9, run), 800_000_000)?.number else 0
+  })
+}
+
+fn time_outward<n>(points: Scatter<n>) {
+  for (count, runs) in [(1, 10_000), (1000, 100), (1_000_000, 3)] {
+    time("outward {count}", runs, run => {
+      points.outward([run * 99_999_999_977; n]).get(count - 1)?.number else 0
+    })
+  }
+
+  for (name, passed, runs) in [("a thousand", 1e3, 1000), ("a billion", 1e9, 3)] {
+    scan = scan_holding<n>(passed, 0)
+    var edge = copy scan.centre
+    edge[0] += scan.radius
+    last = points.nearest(edge)[0].number
+    time("resume after {name}", runs, _ => points.outward(scan.centre, last).get(0)?.number else 0)
   }
 }
 
