@@ -1,6 +1,6 @@
 // Laws about several calls. This file is only here for its proofs, and users can't import it.
 
-import ./scatter { Bounds, Point, Region, Scatter }
+import ./scatter { Bounds, Point, Region, Scan, Scatter }
 
 // The counts of disjoint boxes add up to the count of their union.
 pub fn counts_add_up<n>(points: Scatter<n>, parts: [Bounds<n>], whole: Bounds<n>) -> Bool {
@@ -40,6 +40,54 @@ pub fn list_of<n>(points: Scatter<n>, box: Bounds<n>) -> List<Point<n>> {
   points.points(box).list()
 }
 
+// The same goes for a scan.
+pub fn list_within<n>(points: Scatter<n>, scan: Scan<n>) -> List<Point<n>> {
+  claim if points.count_within(scan) returns count { result.size == count }
+  claim every index, point in result {
+    if points.nth_within(scan, index) returns found { found == point }
+  }
+
+  claim every point in result {
+    scan.has(point.position)
+      and points.has(point.number)
+      and if points.position(point.number) returns position { position == point.position }
+  }
+
+  claim never panics
+  claim terminates
+
+  points.points_within(scan).list()
+}
+
+// The counts of a circle and of the rings around it add up to the count of the whole. The circle
+// has the first radius, and each ring goes from one radius to the next.
+pub fn rings_add_up<n>(points: Scatter<n>, centre: [Int; n], radii: [Int]) -> Bool {
+  require radii.size > 0
+
+  claim if radii.is_sorted() { result }
+
+  var sum = points.count_within(Scan { centre, radius: radii[0] })
+  for at in 1..radii.size {
+    invariant if radii.is_sorted() {
+      sum == points.numbers_within(Scan { centre, radius: radii[at - 1] }, 0).size
+    }
+
+    ring = Scan { centre, radius: radii[at], inner_radius: radii[at - 1] }
+    spec circle = Scan { centre, radius: ring.inner_radius }
+    spec whole = Scan { centre, radius: ring.radius }
+    prove if radii.is_sorted() {
+      points.numbers_within(circle, 0).size + points.numbers_within(ring, 0).size
+        == points.numbers_within(whole, 0).size
+    } by {
+      add_one_ring(points, circle, ring, whole, 0)
+    }
+
+    sum += points.count_within(ring)
+  }
+
+  sum == points.count_within(Scan { centre, radius: radii[radii.size - 1] })
+}
+
 // No box and no coordinate makes a call on a box panic. A function's own claim couldn't say so,
 // since it leaves out whatever that function's `require` does.
 pub fn call_on_any_box<n>(box: Bounds<n>, other: Bounds<n>, cell: [Int; n], axis: Int, at: Int) {
@@ -75,6 +123,10 @@ fn call_everything<n>(grid: Bounds<n>, regions: [Region<n>]) {
   var listing = points.points(grid)
   _ = listing.next()
   _ = (counts_add_up(points, [grid], grid), list_of(points, grid))
+  scan = Scan { centre: grid.low, radius: 0 }
+  var in_scan = points.points_within(scan)
+  _ = (in_scan.next(), points.nth_within(scan, 0), list_within(points, scan))
+  _ = rings_add_up(points, grid.low, [0])
   call_on_any_box(grid, grid, grid.low, 0, 0)
   _ = parts_of(grid, 0, 0)
 }
@@ -114,4 +166,25 @@ proof fn add_one_point<n>(points: Scatter<n>, parts: [Bounds<n>], number: Int) {
       }
 
   if parts.size > 0 { add_one_point(points, parts[..parts.size - 1], number) }
+}
+
+proof fn add_one_ring<n>(
+  points: Scatter<n>,
+  circle: Scan<n>,
+  ring: Scan<n>,
+  whole: Scan<n>,
+  first: Int,
+) {
+  require every cell: [Int; n] {
+    Int(circle.has(cell)) + Int(ring.has(cell)) == Int(whole.has(cell))
+  }
+
+  claim points.numbers_within(circle, first).size + points.numbers_within(ring, first).size
+    == points.numbers_within(whole, first).size
+  decreases points.total() - first
+
+  if first < points.total() {
+    add_one_ring(points, circle, ring, whole, first + 1)
+    range_list_join(first, first + 1, points.total())
+  }
 }
