@@ -127,6 +127,8 @@ fn call_everything<n>(grid: Bounds<n>, regions: [Region<n>]) {
   var in_scan = points.points_within(scan)
   _ = (in_scan.next(), points.nth_within(scan, 0), list_within(points, scan))
   _ = rings_add_up(points, grid.low, [0])
+  var outward = points.outward(grid.low, 0)
+  _ = outward.next()
   call_on_any_box(grid, grid, grid.low, 0, 0)
   _ = parts_of(grid, 0, 0)
 }

@@ -268,6 +268,22 @@ pub fn Scatter.nearest(self, target: [Int; n], limit: Count = 1) -> List<Point<n
 // To resume, pass the number of the last point that you saw as `after`, even if you've since
 // removed it. A number that never existed finds nothing.
 pub fn Scatter.outward(self, target: [Int; n], after: Int? = none) -> Outward<n> {
+  claim result.target == target
+
+  // Each point that's left is to come just once, unless it's before where the search resumes.
+  claim every point: Point<n> {
+    result.times_to_come(point) == Int(
+      @has(point.number)
+        and point.position == @position_of(point.number)
+        and if after is some(last) {
+          0 <= last < @total() and @is_nearer(target, last, point.number)
+        }
+    )
+  }
+
+  claim never panics except ["deep recursion"]
+  claim terminates
+
   outward.start(@root, @removed, target, after)
 }
 

@@ -1,6 +1,6 @@
 // Lists the points in a shape, working each one out only when it's asked for.
 
-import ./node { Halves, Node, Point }
+import ./node { Halves, Node, Point, nodes_in }
 import ./removals
 import ./selection { is_selected }
 import ./shape { Shape }
@@ -86,15 +86,6 @@ spec fn points_pending<n>(
   top = pending.last() else return []
   points_from(top.node, removed, shape, top.first)
     + points_pending(pending[..pending.size - 1], removed, shape)
-}
-
-// How many nodes a tree has, which is the most that a step could visit in it.
-spec fn nodes_in<n>(node: Node<n>) -> Int {
-  claim result > 0
-  decreases node.extent()
-
-  halves = node.halves() else return 1
-  1 + nodes_in(halves.lower) + nodes_in(halves.upper)
 }
 
 // A node's selected points, from the number `first` on.

@@ -198,6 +198,15 @@ pub spec fn Node.extent(self) -> Int {
   @count + @bounds.girth(n)
 }
 
+// How many nodes a tree has, which is the most that a step could visit in it.
+pub spec fn nodes_in<n>(node: Node<n>) -> Int {
+  claim result > 0
+  decreases node.extent()
+
+  halves = node.halves() else return 1
+  1 + nodes_in(halves.lower) + nodes_in(halves.upper)
+}
+
 // Where one of the node's points is.
 pub spec fn Node.position_of(self, number: Int) -> [Int; n] {
   claim if @first <= number < @first + @count { @bounds.has(result) }

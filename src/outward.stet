@@ -2,25 +2,37 @@
 // always opens the waiting node that could have the nearest point.
 
 import ./distance { Distance }
-import ./nearest { Rank }
-import ./node { Node, Point }
+import ./nearest { Rank, is_kept }
+import ./node { Node, Point, nodes_in }
 import ./removals
 
 // Those of a node's points that rank no earlier than `from`.
 type Part<n> { node: Node<n>, from: Rank }
+  claim @node.count > 0
 
 // An iterator over points, with the nearest to its target first.
 pub type Outward<n> {
-  target: [Int; n],
+  pub readonly target: [Int; n],
   removed: [Int],
   // What's still to be given, with the earliest rank on top.
   pending: Heap<Part<n>>,
 }
   claim removals.fit(@removed, 0, Int.max_value())
+  claim is_heap(@pending.items(), is_sooner)
 
 // Starts with the nearest point, or with the one that follows the point numbered `after`.
 pub fn start<n>(root: Node<n>, removed: [Int], target: [Int; n], after: Int?) -> Outward<n> {
   proved require removals.fit(removed, 0, Int.max_value())
+
+  claim result.target == target
+  claim every point: Point<n> {
+    result.times_to_come(point) == Int(
+      is_left(root, removed, point)
+        and if after is some(number) {
+          root.first <= number < root.end() and nearest.precedes(root, target, number, point.number)
+        }
+    )
+  }
 
   var outward = Outward { target, removed, pending: Heap() }
   if after is not some(number) {
@@ -35,9 +47,46 @@ pub fn start<n>(root: Node<n>, removed: [Int], target: [Int; n], after: Int?) ->
 
 pub Outward<n> is Iterator {
   fn next(edit self) -> Point<n>? {
+    claim @target == old @target
+
+    // It gives a point that was to come, and no other stops being so.
+    claim every other: Point<n> {
+      @times_to_come(other) == (old self).times_to_come(other) - Int(result == other)
+    }
+
+    // None of them is nearer than that, and it only ends when there are none.
+    claim every other: Point<n> {
+      if (old self).times_to_come(other) > 0 {
+        result is some(point) and not is_nearer(other, point, @target)
+      }
+    }
+
+    claim never panics
+    claim terminates
+
     loop {
+      invariant @target == old @target and @removed == old @removed
+      invariant is_heap(@pending.items(), is_sooner)
+      invariant every other: Point<n> { @times_to_come(other) == (old self).times_to_come(other) }
+      decreases @pending.items().sum(part => part.steps(@removed, @target))
+
       Part { node, from } = try @pending.pop(is_sooner)
+      prove every other: Point<n> {
+        @times_to_come(other) + Int(is_among(node, from, other, @removed, @target))
+          == (old self).times_to_come(other)
+      }
+
+      prove every other: Point<n> {
+        if (old self).times_to_come(other) > 0 { from <= rank_of(other, @target) }
+      }
+
       if node.halves() is some(halves) {
+        prove every other: Point<n> {
+          Int(is_among(node, from, other, @removed, @target))
+            == Int(is_among(halves.lower, from, other, @removed, @target))
+              + Int(is_among(halves.upper, from, other, @removed, @target))
+        }
+
         @add(halves.lower, from)
         @add(halves.upper, from)
         continue
@@ -45,8 +94,27 @@ pub Outward<n> is Iterator {
 
       // A leaf waits as one part, and not as a part for each point, which saves much memory.
       found = @point_at(node, from)
+      prove if is_exact(node, from, @removed, @target) { found is not none } by {
+        prove is_left(node, @removed, Point {
+          number: from.number,
+          position: node.position_of(from.number),
+        })
+      }
+
+      spec others = @pending.items()
       if @first_after(node, from) is some(later) {
+        prove every other: Point<n> {
+          Int(is_among(node, from, other, @removed, @target))
+            == Int(is_among(node, later, other, @removed, @target)) + Int(found == other)
+        }
+
         @pending.push(Part { node, from: later }, is_sooner)
+        prove @pending.items().sum(part => part.steps(@removed, @target))
+          == others.sum(part => part.steps(@removed, @target)) + 1
+      }
+
+      prove every other: Point<n> {
+        @times_to_come(other) == (old self).times_to_come(other) - Int(found == other)
       }
 
       if found is some(point) { return point }
@@ -56,6 +124,15 @@ pub Outward<n> is Iterator {
 
 // Adds those of a node's points that rank no earlier than `from`, if it could have any.
 fn Outward.add(edit self, take node: Node<n>, from: Rank) {
+  claim @target == old @target and @removed == old @removed
+  claim every point: Point<n> {
+    @times_to_come(point)
+      == (old self).times_to_come(point) + Int(is_among(old node, from, point, @removed, @target))
+  }
+
+  claim @pending.items().sum(part => part.steps(@removed, @target))
+    <= (old @pending).items().sum(part => part.steps(@removed, @target)) + 2 * nodes_in(old node)
+
   number = removals.next_kept(@removed, node.first)
   if number >= node.end() { return }
 
@@ -72,6 +149,12 @@ fn Outward.add(edit self, take node: Node<n>, from: Rank) {
 
 // Returns the point of a leaf that has just this rank, if there is one.
 fn Outward.point_at(self, leaf: Node<n>, rank: Rank) -> Point<n>? {
+  proved require leaf.halves() is none
+
+  claim every point: Point<n> {
+    (result == point) == (is_left(leaf, @removed, point) and rank_of(point, @target) == rank)
+  }
+
   if not (leaf.first <= rank.number < leaf.end()) or removals.has(@removed, rank.number) {
     return none
   }
@@ -82,6 +165,16 @@ fn Outward.point_at(self, leaf: Node<n>, rank: Rank) -> Point<n>? {
 
 // Returns the earliest rank of a leaf's points that's later than this one.
 fn Outward.first_after(self, leaf: Node<n>, after: Rank) -> Rank? {
+  proved require leaf.halves() is none
+  require leaf.count > 0
+
+  claim if result is some(rank) { after < rank and is_exact(leaf, rank, @removed, @target) }
+  claim every point: Point<n> {
+    if is_left(leaf, @removed, point) and after < rank_of(point, @target) {
+      result is some(rank) and rank <= rank_of(point, @target)
+    }
+  }
+
   // A single cell may hold too many points to step through, but they all tie. So these two
   // distances let the loop start and stop within a step of the answer.
   least = distance.to_box(leaf.bounds, @target)
@@ -90,6 +183,21 @@ fn Outward.first_after(self, leaf: Node<n>, after: Rank) -> Rank? {
 
   var best: Rank? = none, number = removals.next_kept(@removed, first)
   while number < leaf.end() {
+    invariant first <= number and not @removed.has(number)
+    invariant if best is some(rank) {
+      after < rank and rank.number < number and is_exact(leaf, rank, @removed, @target)
+    }
+
+    invariant every point: Point<n> {
+      if point.number < number
+          and is_left(leaf, @removed, point)
+          and after < rank_of(point, @target) {
+        best is some(rank) and rank <= rank_of(point, @target)
+      }
+    }
+
+    decreases leaf.end() - number
+
     rank = Rank { distance: distance.between(leaf.point(number).position, @target), number }
     if after < rank and (best is not some(other) or rank < other) {
       best = rank
@@ -103,3 +211,52 @@ fn Outward.first_after(self, leaf: Node<n>, after: Rank) -> Rank? {
 }
 
 fn is_sooner<n>(one: Part<n>, other: Part<n>) -> Bool { one.from < other.from }
+
+// The claims are written in terms of these definitions, which are never compiled.
+
+// How many times it will give this point.
+pub spec fn Outward.times_to_come(self, point: Point<n>) -> Int {
+  claim result >= 0
+
+  @pending.items().count(part => is_among(part.node, part.from, point, @removed, @target))
+}
+
+// Whether one point is nearer to the target than another, or is as near and has a lower number.
+pub spec fn is_nearer<n>(one: Point<n>, other: Point<n>, target: [Int; n]) -> Bool {
+  near = distance.squared(one.position, target, n)
+  far = distance.squared(other.position, target, n)
+  near < far or (near == far and one.number < other.number)
+}
+
+// Whether this is one of a node's points, at its own position, and hasn't been removed.
+pub spec fn is_left<n>(node: Node<n>, removed: [Int], point: Point<n>) -> Bool {
+  is_kept(node, removed, point.number) and point.position == node.position_of(point.number)
+}
+
+spec fn rank_of<n>(point: Point<n>, target: [Int; n]) -> Rank {
+  Rank { distance: distance.between(point.position, target), number: point.number }
+}
+
+spec fn is_among<n>(
+  node: Node<n>,
+  from: Rank,
+  point: Point<n>,
+  removed: [Int],
+  target: [Int; n],
+) -> Bool {
+  is_left(node, removed, point) and from <= rank_of(point, target)
+}
+
+// Whether one of a node's points has just this rank.
+spec fn is_exact<n>(node: Node<n>, rank: Rank, removed: [Int], target: [Int; n]) -> Bool {
+  is_kept(node, removed, rank.number)
+    and rank.distance == distance.between(node.position_of(rank.number), target)
+}
+
+// The most times that a part's nodes could be opened before one gives a point. A leaf is opened
+// again only once its rank is exact.
+spec fn Part.steps(self, removed: [Int], target: [Int; n]) -> Int {
+  claim result > 0
+
+  2 * nodes_in(@node) - Int(is_exact(@node, @from, removed, target))
+}
