@@ -1,6 +1,6 @@
 // Laws about several calls. This file is only here for its proofs, and users can't import it.
 
-import ./scatter { Bounds, Point, Region, Scan, Scatter }
+import ./scatter { Bounds, Count, Point, Region, Scan, Scatter }
 
 // The counts of disjoint boxes add up to the count of their union.
 pub fn counts_add_up<n>(points: Scatter<n>, parts: [Bounds<n>], whole: Bounds<n>) -> Bool {
@@ -88,6 +88,51 @@ pub fn rings_add_up<n>(points: Scatter<n>, centre: [Int; n], radii: [Int]) -> Bo
   sum == points.count_within(Scan { centre, radius: radii[radii.size - 1] })
 }
 
+// Going outward gives the same points as `nearest`, in the same order, and ends where that runs
+// out. That's so even if it stops after each of the points in `stops`, and resumes from its number.
+pub fn outward_is_nearest<n>(
+  points: Scatter<n>,
+  target: [Int; n],
+  limit: Count,
+  stops: [Int],
+) -> Bool {
+  claim result
+
+  nearest = points.nearest(target, limit)
+  var outward = points.outward(target)
+  for at, point in nearest {
+    invariant outward.target == target
+    invariant every other: Point<n> {
+      outward.times_to_come(other) == Int(
+        points.has(other.number)
+          and other.position == points.position_of(other.number)
+          and (at == 0 or points.is_nearer(target, nearest[at - 1].number, other.number))
+      )
+    }
+
+    prove outward.times_to_come(point) == 1
+    prove every other: Point<n> {
+      if outward.times_to_come(other) > 0 {
+        other == point or points.is_nearer(target, point.number, other.number)
+      }
+    }
+
+    spec before = outward
+    given = outward.next() else return false
+    prove before.times_to_come(given) > 0
+    prove not points.is_nearer(target, point.number, given.number)
+    prove given.number == point.number
+    if given != point { return false }
+    if stops.has(point.number) { outward = points.outward(target, point.number) }
+  }
+
+  prove if nearest.size < limit {
+    every other: Point<n> { outward.times_to_come(other) == 0 }
+  }
+
+  nearest.size == limit or outward.next() is none
+}
+
 // No box and no coordinate makes a call on a box panic. A function's own claim couldn't say so,
 // since it leaves out whatever that function's `require` does.
 pub fn call_on_any_box<n>(box: Bounds<n>, other: Bounds<n>, cell: [Int; n], axis: Int, at: Int) {
@@ -127,8 +172,7 @@ fn call_everything<n>(grid: Bounds<n>, regions: [Region<n>]) {
   var in_scan = points.points_within(scan)
   _ = (in_scan.next(), points.nth_within(scan, 0), list_within(points, scan))
   _ = rings_add_up(points, grid.low, [0])
-  var outward = points.outward(grid.low, 0)
-  _ = outward.next()
+  _ = outward_is_nearest(points, grid.low, 1, [0])
   call_on_any_box(grid, grid, grid.low, 0, 0)
   _ = parts_of(grid, 0, 0)
 }
