@@ -284,7 +284,7 @@ pub fn Scatter.outward(self, target: [Int; n], after: Int? = none) -> Outward<n>
   claim never panics except ["deep recursion"]
   claim terminates
 
-  outward.start(@root, @removed, target, after)
+  outward.start(Branch(@root, @removed), target, after)
 }
 
 // Leaves a point out of every later answer. The others keep their numbers and positions. Returns

@@ -1,6 +1,7 @@
 // Goes through all the points, nearest first, working each one out only when it's asked for. It
 // always opens the waiting node that could have the nearest point.
 
+import ./branch { Branch }
 import ./distance { Distance }
 import ./nearest { Rank, is_kept }
 import ./node { Node, Point, nodes_in }
@@ -21,19 +22,21 @@ pub type Outward<n> {
   claim is_heap(@pending.items(), is_sooner)
 
 // Starts with the nearest point, or with the one that follows the point numbered `after`.
-pub fn start<n>(root: Node<n>, removed: [Int], target: [Int; n], after: Int?) -> Outward<n> {
-  proved require removals.fit(removed, 0, Int.max_value())
+pub fn start<n>(branch: Branch<n>, target: [Int; n], after: Int?) -> Outward<n> {
+  spec whole = branch.node
 
   claim result.target == target
   claim every point: Point<n> {
     result.times_to_come(point) == Int(
-      is_left(root, removed, point)
+      is_left(whole, branch.removed, point)
         and if after is some(number) {
-          root.first <= number < root.end() and nearest.precedes(root, target, number, point.number)
+          whole.first <= number < whole.end()
+            and nearest.precedes(whole, target, number, point.number)
         }
     )
   }
 
+  Branch { node: root, removed } = branch
   var outward = Outward { target, removed, pending: Heap() }
   if after is not some(number) {
     outward.add(root, Rank { distance: Distance { high: 0, low: 0 }, number: 0 })
@@ -149,10 +152,10 @@ fn Outward.add(edit self, take node: Node<n>, from: Rank) {
 
 // Returns the point of a leaf that has just this rank, if there is one.
 fn Outward.point_at(self, leaf: Node<n>, rank: Rank) -> Point<n>? {
-  proved require leaf.halves() is none
-
-  claim every point: Point<n> {
-    (result == point) == (is_left(leaf, @removed, point) and rank_of(point, @target) == rank)
+  claim if leaf.halves() is none {
+    every point: Point<n> {
+      (result == point) == (is_left(leaf, @removed, point) and rank_of(point, @target) == rank)
+    }
   }
 
   if not (leaf.first <= rank.number < leaf.end()) or removals.has(@removed, rank.number) {
@@ -165,12 +168,16 @@ fn Outward.point_at(self, leaf: Node<n>, rank: Rank) -> Point<n>? {
 
 // Returns the earliest rank of a leaf's points that's later than this one.
 fn Outward.first_after(self, leaf: Node<n>, after: Rank) -> Rank? {
-  proved require leaf.halves() is none
   require leaf.count > 0
 
-  claim if result is some(rank) { after < rank and is_exact(leaf, rank, @removed, @target) }
+  spec is_leaf = leaf.halves() is none
+
+  claim if is_leaf and result is some(rank) {
+    after < rank and is_exact(leaf, rank, @removed, @target)
+  }
+
   claim every point: Point<n> {
-    if is_left(leaf, @removed, point) and after < rank_of(point, @target) {
+    if is_leaf and is_left(leaf, @removed, point) and after < rank_of(point, @target) {
       result is some(rank) and rank <= rank_of(point, @target)
     }
   }
@@ -184,12 +191,13 @@ fn Outward.first_after(self, leaf: Node<n>, after: Rank) -> Rank? {
   var best: Rank? = none, number = removals.next_kept(@removed, first)
   while number < leaf.end() {
     invariant first <= number and not @removed.has(number)
-    invariant if best is some(rank) {
+    invariant if is_leaf and best is some(rank) {
       after < rank and rank.number < number and is_exact(leaf, rank, @removed, @target)
     }
 
     invariant every point: Point<n> {
-      if point.number < number
+      if is_leaf
+          and point.number < number
           and is_left(leaf, @removed, point)
           and after < rank_of(point, @target) {
         best is some(rank) and rank <= rank_of(point, @target)

@@ -13,7 +13,7 @@ rm -f src/*.tests
 stet add "$package" vast/scatter
 
 cat > src/main.stet <<'END'
-import vast/scatter { Bounds, Region, Scatter }
+import vast/scatter { Bounds, Listing, Region, Scan, Scatter }
 
 fn main() {
   grid = Bounds { low: [0; 4], high: [1000; 4] }
@@ -23,7 +23,13 @@ fn main() {
   _ = (stars.restore(1), stars.position(1), stars.nth(core, 1))
   (near, far) = core.cut(3, stars.remaining())
   _ = (near.width(3), far.is_empty(), near.has(core.low), near.overlaps(far), core.covers(far))
-  Console.print("{stars.points(core).count()} {stars.count(core)} {stars.remaining()}")
+  in_core: Listing<4> = stars.points(core)
+  Console.print("{(take in_core).count()} {stars.count(core)} {stars.remaining()}")
+
+  shell = Scan { centre: [500; 4], radius: 400, inner_radius: 100 }
+  _ = (shell.has(core.low), stars.nth_within(shell, 1))
+  Console.print("{stars.points_within(shell).count()} {stars.count_within(shell)}")
+  Console.print("{stars.outward([7; 4]).count()} {stars.outward([7; 4], after: 5).count()}")
 }
 END
 
