@@ -1,6 +1,6 @@
 import parallel
 import scatter { Bounds, Point, Region, Scatter }
-import ./model { Coordinate, Corners, Total, World }
+import ./model { Coordinate, Corners, Ring, Total, World }
 
 type Query =
   | count(Corners<2>)
@@ -8,6 +8,8 @@ type Query =
   | nth(Corners<2>, Total)
   | nearest(Coordinate, Coordinate)
   | position(Total)
+  | scan(Ring<2>)
+  | outward(Coordinate, Coordinate, Total)
 
 type Answer = count(Int) | points(List<Point<2>>) | point(Point<2>?) | position([Int; 2]?)
 
@@ -18,6 +20,8 @@ fn ask(points: Scatter<2>, query: Query) -> Answer {
     :nth(corners, index) => :point(points.nth(corners.box(), index))
     :nearest(x, y) => :points(points.nearest([x, y], 3))
     :position(number) => :position(points.position(number))
+    :scan(ring) => :points(points.points_within(ring.scans()[1]).list())
+    :outward(x, y, after) => :point(points.outward([x, y], after).get(2))
   }
 }
 
