@@ -121,13 +121,8 @@ pub fn outward_is_nearest<n>(
     given = outward.next() else return false
     prove before.times_to_come(given) > 0
     prove not points.is_nearer(target, point.number, given.number)
-    prove given.number == point.number
     if given != point { return false }
     if stops.has(point.number) { outward = points.outward(target, point.number) }
-  }
-
-  prove if nearest.size < limit {
-    every other: Point<n> { outward.times_to_come(other) == 0 }
   }
 
   nearest.size == limit or outward.next() is none

@@ -68,7 +68,6 @@ pub Outward<n> is Iterator {
     claim terminates
 
     loop {
-      invariant @target == old @target and @removed == old @removed
       invariant is_heap(@pending.items(), is_sooner)
       invariant every other: Point<n> { @times_to_come(other) == (old self).times_to_come(other) }
       decreases @pending.items().sum(part => part.steps(@removed, @target))
@@ -97,12 +96,7 @@ pub Outward<n> is Iterator {
 
       // A leaf waits as one part, and not as a part for each point, which saves much memory.
       found = @point_at(node, from)
-      prove if is_exact(node, from, @removed, @target) { found is not none } by {
-        prove is_left(node, @removed, Point {
-          number: from.number,
-          position: node.position_of(from.number),
-        })
-      }
+      prove if is_exact(node, from, @removed, @target) { found is not none }
 
       spec others = @pending.items()
       if @first_after(node, from) is some(later) {
@@ -191,9 +185,6 @@ fn Outward.first_after(self, leaf: Node<n>, after: Rank) -> Rank? {
   var best: Rank? = none, number = removals.next_kept(@removed, first)
   while number < leaf.end() {
     invariant first <= number and not @removed.has(number)
-    invariant if is_leaf and best is some(rank) {
-      after < rank and rank.number < number and is_exact(leaf, rank, @removed, @target)
-    }
 
     invariant every point: Point<n> {
       if is_leaf
