@@ -29,5 +29,6 @@ None.
 - Regions have no limit and no second layout, even though they can use up the memory.
 - Grids with thousands of axes needn't work.
 - A query may cost as much as the edge of its box or scan, of the circle that it resumes from, or of the hole that removals have left, however small its answer is.
+- Going outward may keep the edge that it has reached in memory, even though that can use it up, very far out or on many axes.
 - A point that I restore after I've passed it, going outward, isn't given when I resume.
 - Since a box leaves out its `high`, no point has the largest Int as a coordinate.

@@ -1,10 +1,10 @@
 # scatter
-Defines an exact number of random points on an enormous grid, and counts, lists or indexes those in any box without generating the rest. A trillion stars take no more memory than ten.
+Defines an exact number of random points on an enormous grid, and counts, lists or indexes those in any box or range without generating the rest. A trillion stars take no more memory than ten.
 
 Add it to a Stet project with `stet add PATH/TO/THIS/FOLDER vast/scatter`.
 
 ```stet
-import vast/scatter { Bounds, Region, Scatter }
+import vast/scatter { Bounds, Region, Scan, Scatter }
 
 fn main() {
   galaxy = Bounds { low: [-1_000_000_000, -1_000_000_000], high: [1_000_000_000, 1_000_000_000] }
@@ -14,6 +14,17 @@ fn main() {
 
   for star in stars.points(Bounds { low: [0, 0], high: [500, 500] }) {
     Console.print("star {star.number} is at {star.position}")
+  }
+
+  scanner = Scan { centre: [7, 7], radius: 35_000_000 }
+  Console.print("{stars.count_within(scanner)} stars are in range")
+
+  // Go outward until a star will do. Here one in a thousand has a habitable planet.
+  for star in stars.outward([7, 7]) {
+    if star.number % 1000 == 0 {
+      Console.print("the nearest habitable one is at {star.position}")
+      break
+    }
   }
 
   for star in stars.nearest([7, 7], 3) { _ = stars.remove(star.number) }
@@ -38,6 +49,8 @@ A grid has any number of axes, and its coordinates are Ints. A `Bounds` includes
 | `points(box, first)` | Goes through them in order of number, working each out as it's needed. To resume, pass the next number as `first`. |
 | `nth(box, index)` | Returns the one at an index of that listing. |
 | `nearest(target, limit)` | Returns the nearest points in a straight line, or just one by default. A tie goes to the lower number. |
+| `outward(target, after)` | Goes through all the points in that same order, working each out as it's needed. To resume, pass the number of the last one that you saw as `after`, even if you've since removed it. A number that never existed finds nothing. |
+| `count_within(scan)`, `points_within(scan, first)`, `nth_within(scan, index)` | Do for a scan what `count`, `points` and `nth` do for a box. |
 | `position(number)`, `has(number)` | Say where a point is, and whether it's there. |
 | `remove(number)`, `restore(number)` | Take a point out of every answer, and put it back. No other point moves or changes its number. |
 | `total()`, `remaining()`, `removed`, `grid` | Give the number defined, the number left, the removed numbers and the grid. |
@@ -53,9 +66,11 @@ These are the calls on a `Bounds`. Each takes any box and any coordinates. Axes 
 | `width(axis)` | Returns `high` less `low` on that axis, as a `u64`, or 0 if that's negative. The other axes don't matter. |
 | `cut(axis, at)` | Returns two boxes: the cells whose coordinate on that axis is less than `at`, and then the rest. A part with no cells may be any empty box, so test it with `is_empty()`. |
 
+**A `Scan`** has the cells whose straight-line distance from its `centre` is at most its `radius`, and more than its `inner_radius` if you give one. So it's a circle or a ring on a plane, and a ball or a shell in space. `scan.has(position)` says whether a cell is in it. Distances are exact, and any centre and radii will do. A radius of 0 has just the centre's cell. A scan is empty if its radius is negative, or is no more than its inner radius. A negative inner radius leaves nothing out.
+
 **Densities** are whole numbers, and only their ratios matter. Cells outside every region have the `background` density, which is 1 unless you pass another. Where regions overlap, the last one wins, except that a zero always wins. So to have points only inside your regions, pass `background: 0`, and not a zero region that covers the grid.
 
-**To remove the points in a box,** loop over `points(box).list()`, since a scatter can't change while a listing of it is in use.
+**To remove the points in a box,** loop over `points(box).list()`, since a scatter can't change while a listing of it is in use. The same goes for a scan. To remove a point as you go outward, leave the loop, remove it, and resume after its number.
 
 **To save a scatter,** keep the arguments of `new` and the list `removed`. To load it, call `new` and `remove` each of those numbers, in the list's own order. A million take 0.07 s that way, and about 70 s in scattered order. Changing any argument, even the total or one region, may move every point.
 
@@ -79,22 +94,45 @@ Each box's points are divided between its halves by a binomial draw, which depen
 - A removal takes 8 bytes, and time in proportion to the others. That's about 2 µs among 100,000, but a million in random order take over a minute in all.
 - `new` stores the pieces that the regions' edges cut the grid into. Ten thousand small regions take 0.1 s to set up, but regions that cross or nest make many more pieces, and can use up the memory. A thousand roads each way on a plane take 4 s and 1.3 GB, and fifteen nested regions on 12 axes take 15 s and 5 GB.
 
+These times are from the same benchmark on a machine that's about half as fast, so two rows are repeated for comparison.
+
+| | On a line | On a plane | In space |
+|-|-:|-:|-:|
+| Counting a box of a billion | 7 µs | 11 ms | 0.25 s |
+| Counting a scan of a billion, or `nth_within` near its end | 10 µs | 25 ms | 0.8 s |
+| Counting a scan of a thousand | 5 µs | 29 µs | 92 µs |
+| Listing a million points of a scan | 0.11 s | 62 ms | 81 ms |
+| The nearest point | 5 µs | 6 µs | 8 µs |
+| The first point going outward | 8 µs | 9 µs | 12 µs |
+| The first thousand | 0.5 ms | 0.7 ms | 0.8 ms |
+| The first million | 0.4 s | 0.6 s | 0.8 s |
+| Resuming after the first thousand | 17 µs | 52 µs | 0.2 ms |
+| Resuming after the first billion | 19 µs | 51 ms | 1.6 s |
+
+- A scan costs its edges, as a box does, and a ring has two. So a thin shell is as slow as its ball. Counting a scan of half a trillion takes 0.5 s on a plane and 54 s in space.
+- Resuming looks along the edge of the circle that you've reached each time, so keep the iterator while you can.
+- `outward` keeps that edge in memory, unlike the other queries. In space, that's 30 MB after 50 million points, 200 MB after a billion, and 4 GB after 100 billion, where resuming takes 52 s.
+- Where `nearest` is slow, `outward` takes two or three times as long, and also up to 300 MB for each second. On 16 axes, its first three points took 2 s and 650 MB. On 20, where `nearest` took 84 s, it used up 24 GB.
+
 ## What's proved
 These are proved for grids with one, two and three axes.
 - `Scatter.new` fails with `NoRoom` exactly when there are points to place and no cell of the grid has a positive density.
 - Each number below the total has one position, which is on the grid and outside every region of zero density. With `background: 0`, it's inside a region of positive density.
 - On a line, the numbers are in order of position, with any regions.
 - `count`, `points` and `nth` give just what you'd get by checking every point's position against the box and leaving out the removed ones. So a listing matches its count, `remaining` is the grid's count, and the counts of disjoint boxes add up to that of their union (proved.stet).
+- A scan's `has` is true of just the cells whose exact distance is in its range, for any centre and radii.
+- `count_within`, `points_within` and `nth_within` give just what you'd get by checking every point's position against the scan and leaving out the removed ones. So a scan's listing matches its count, and the counts of a circle and of the rings around it add up to that of the whole (proved.stet).
 - `nearest` gives the nearest points that haven't been removed, in order, by exact distance.
+- `outward` gives each point that's left exactly once, nearest first, with a tie going to the lower number. With `after`, it gives just those that follow that point, whether or not it has been removed, and none if it never existed. So it gives the same points as `nearest`, in the same order, wherever you stop and resume (proved.stet).
 - Removing or restoring a point changes nothing about any other.
 - `width` and `cut` give just what their table says, for any box and any `at`. So the two parts of a cut share no cell, and together have exactly the cells of the box (proved.stet).
 - A cut that's between the box's edges, or on one, only moves one edge of each part to `at`. One that misses the box gives the box itself as one part.
-- Every call in the two tables above ends, and so does a listing and each of its steps. None panics, except as the next list says. No box and no coordinate makes a call on a box panic (proved.stet).
+- Every call under "Calls" ends, and so does a listing or an outward search, and each of its steps. None panics, except as the next list says. No box and no coordinate makes a call on a box panic (proved.stet).
 
 Answers can't depend on the order of queries, since a query only reads the scatter, and the package has no cache and uses no ports.
 
 **Where the proofs stop**
-- `new`, `position`, `count`, `nth` and `nearest` are recursive, and no proof rules out running out of stack. Tests try 20,000 nested regions on a line, and a region on 50 axes. `new` does run out with one region on 2,000 axes, four nested ones on 1,000, or a thousand on 500.
+- `new`, `position`, `count`, `nth`, `count_within`, `nth_within` and `nearest` are recursive, as is starting `outward` with `after`, and no proof rules out running out of stack. Tests try 20,000 nested regions on a line, and a region on 50 axes. `new` does run out with one region on 2,000 axes, four nested ones on 1,000, or a thousand on 500.
 - `new` divides one big integer by another to get each chance, and Stet's `big` makes no claim about that division. So the result's range is checked at run time, and `new` would panic if it were wrong.
 - A negative total, density or limit is the caller's mistake, as is an axis that the box doesn't have. Each panics if the compiler doesn't catch it.
 - Nothing is proved about how much time or memory a call takes.
@@ -105,4 +143,5 @@ Answers can't depend on the order of queries, since a query only reads the scatt
 - That a seed keeps giving the same points. tests/placement.tests pins points from thousands of scatters on 1, 2, 3 and 5 axes, and the tests in src/ pin the draws on both sides of each change of method. An edit that moves only very rare points could still get past them.
 - That `is_empty`, `has`, `overlaps` and `covers` give the right answers. They're compared with the cells of every pair of small boxes on a plane, except for whether a box covers an empty one.
 - That a query jumps over a run of removed numbers, and doesn't go through them.
+- That a scan doesn't cost its contents or its hole, that going outward starts and resumes at once in a crowded cell, and that resuming doesn't go through the points that it has passed.
 - Grids with more than three axes, of which the tests try only a few.

@@ -185,7 +185,6 @@ fn Outward.first_after(self, leaf: Node<n>, after: Rank) -> Rank? {
   var best: Rank? = none, number = removals.next_kept(@removed, first)
   while number < leaf.end() {
     invariant first <= number and not @removed.has(number)
-
     invariant every point: Point<n> {
       if is_leaf
           and point.number < number

@@ -17,6 +17,7 @@ pub fn Scan.has(self, position: [Int; n]) -> Bool {
       and squared <= @radius * @radius
       and (@inner_radius < 0 or squared > @inner_radius * @inner_radius))
   claim never panics
+  claim terminates
 
   away = distance.between(position, @centre)
   away.is_within(@radius) and not away.is_within(@inner_radius)
