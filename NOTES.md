@@ -1,7 +1,7 @@
 # Notes
 
 ## Open questions
-None.
+- **Should a wrapping box that's wider than the grid have a point once, or once for each lap?** The ticket doesn't say. It has it once, as rule 4 asks, and since a number couldn't say which lap to resume from. So for rule 3, wrapping boxes are only disjoint if they share no cell once they're wrapped. On a grid from 0 to 100, the boxes from 0 to 100, from 100 to 200 and from 0 to 200 all have the same count.
 
 ## Rules that must always hold
 1. There are exactly as many points as I asked for, less those that I removed, and all are on the grid.
@@ -20,10 +20,15 @@ None.
 14. A scan has exactly the points left whose true distance is in its range, for every centre and radius. So its listing matches its count, and the counts of a circle and of the rings around it add up exactly to the whole.
 15. Going outward gives each point that's left exactly once, in the same order as asking for the nearest, wherever I stop and resume.
 16. A scan costs its edges, and not its contents or its hole. Going outward works points out as I need them, and resuming doesn't go through the points that I've passed.
+17. A wrapping box has exactly the points left whose cells it lands on, when whatever is beyond an edge of the grid comes back in at the opposite edge, however far away it is. Each has its usual number and position. Nothing wraps unless I ask for it.
+18. A box that lies wholly on the grid gives the same answers with wrapping as without.
+19. Moving a wrapping box by the grid's width along any axis changes none of its answers.
+20. A wrapping box takes about as long as asking about its pieces myself.
 
 ## Other rules
 - A region may be empty or reach beyond the grid. Only its cells on the grid count.
 - A total of zero needs no room, so it's accepted even on an empty grid.
+- A box wraps at the edges of the grid, and not those of my regions. On an empty grid it has no points.
 - A negative total, density or limit is the caller's mistake, which its type refuses. A negative number or index just finds nothing.
 - A small overlay is about 100,000 removals. More are allowed, and may be slow. `removed` stays a plain list.
 - Regions have no limit and no second layout, even though they can use up the memory.
