@@ -15,6 +15,7 @@ import ./src/regions { bad_quotient, may_hold, plant }
 import ./src/removals
 import ./src/scan
 import ./src/selection
+import ./src/wrapping { WrappedBox }
 
 // A weight that's relative to the other densities. Zero means no points at all.
 pub type Density = regions.Density
@@ -193,6 +194,13 @@ pub fn Scatter.nth(self, box: Bounds<n>, index: Int) -> Point<n>? {
   } else {
     none
   }
+}
+
+// Returns how many points are in a box that wraps: whatever part of it is beyond an edge of the
+// grid comes back in at the opposite edge. A point counts once, even if the box is wider than the
+// grid.
+pub fn Scatter.count_wrapping(self, box: Bounds<n>) -> Int {
+  counting.count(Branch(@root, @removed), WrappedBox(box, @grid))
 }
 
 // Returns how many points are in a scan, which may reach beyond the grid.

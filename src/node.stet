@@ -157,7 +157,8 @@ pub inline fn Node.places_in(self, number: Int, box: Bounds<n>) -> Bool {
   is_inside
 }
 
-inline fn Node.coordinate(self, number: Int, axis: Int) -> Int {
+// Returns one coordinate of one of a leaf's points.
+pub inline fn Node.coordinate(self, number: Int, axis: Int) -> Int {
   @dice.pick(number *% n +% axis, @bounds.low[axis], @bounds.high[axis])
 }
 

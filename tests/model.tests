@@ -116,6 +116,21 @@ pub fn points_in<n>(points: Scatter<n>, box: Bounds<n>) -> List<Point<n>> {
   found
 }
 
+// Whether a cell of the grid is in a box, or would be after some whole number of laps on each axis.
+pub fn is_inside_wrapping<n>(position: [Int; n], box: Bounds<n>, grid: Bounds<n>) -> Bool {
+  n.all_below(axis => {
+    lap = i128(grid.high[axis]) - grid.low[axis]
+    laps = (i128(box.high[axis]) - 1 - position[axis]).floor_div(lap)
+    position[axis] + laps * lap >= box.low[axis]
+  })
+}
+
+// Returns the points in a wrapping box, in order of number.
+pub fn points_wrapping<n>(points: Scatter<n>, box: Bounds<n>) -> List<Point<n>> {
+  points_in(points, points.grid)
+    .filter(point => is_inside_wrapping(point.position, box, points.grid))
+}
+
 // Returns the points in a scan, in order of number.
 pub fn points_within<n>(points: Scatter<n>, scan: Scan<n>) -> List<Point<n>> {
   points_in(points, points.grid).filter(point => is_in_range(point.position, scan))
