@@ -1,6 +1,7 @@
 # Notes
 
 ## Open questions
+- **Did case 2 of the ticket on wrapping mean index 8?** It says "Index 7 is point 656, at `[99, 0]`", but in its own listing, counting from 0, index 7 is point 653 and index 8 is point 656. Cases 4 and 5 count from 0, as does `nth`, which has to agree on a box that's on the grid. So `nth_wrapping` counts from 0, and gives point 653, at `[96, 4]`, for index 7.
 - **Should a wrapping box that's wider than the grid have a point once, or once for each lap?** The ticket doesn't say. It has it once, as rule 4 asks, and since a number couldn't say which lap to resume from. So for rule 3, wrapping boxes are only disjoint if they share no cell once they're wrapped. On a grid from 0 to 100, the boxes from 0 to 100, from 100 to 200 and from 0 to 200 all have the same count.
 
 ## Rules that must always hold

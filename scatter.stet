@@ -15,7 +15,7 @@ import ./src/regions { bad_quotient, may_hold, plant }
 import ./src/removals
 import ./src/scan
 import ./src/selection
-import ./src/wrapping { WrappedBox }
+import ./src/wrapping { wrap }
 
 // A weight that's relative to the other densities. Zero means no points at all.
 pub type Density = regions.Density
@@ -35,6 +35,12 @@ pub type Region<n> = regions.Region<n>
 
 // An iterator over the points in a box.
 pub type Listing<n> = listing.Listing<n, Bounds<n>>
+
+// An iterator over the points in a box that wraps.
+pub type WrappingListing<n> = listing.Listing<n, WrappedBox<n>>
+
+// What such an iterator keeps of its box. No call takes or returns one.
+pub type WrappedBox<n> = wrapping.WrappedBox<n>
 
 // An iterator over the points in a scan.
 pub type ScanListing<n> = listing.Listing<n, Scan<n>>
@@ -200,7 +206,24 @@ pub fn Scatter.nth(self, box: Bounds<n>, index: Int) -> Point<n>? {
 // grid comes back in at the opposite edge. A point counts once, even if the box is wider than the
 // grid.
 pub fn Scatter.count_wrapping(self, box: Bounds<n>) -> Int {
-  counting.count(Branch(@root, @removed), WrappedBox(box, @grid))
+  counting.count(Branch(@root, @removed), wrap(box, @grid))
+}
+
+// Goes through the points in a box that wraps, in order of number, each with its usual position on
+// the grid. To resume, pass the number after the last one that you saw.
+pub fn Scatter.points_wrapping(self, box: Bounds<n>, first: Int = 0) -> WrappingListing<n> {
+  listing.start(@root, @removed, wrap(box, @grid), first)
+}
+
+// Returns the point at this index of a wrapping box's listing, counting from 0, or none if there
+// isn't one. It takes about as long as `count_wrapping` at most, however large the index is.
+pub fn Scatter.nth_wrapping(self, box: Bounds<n>, index: Int) -> Point<n>? {
+  wrapped = wrap(box, @grid)
+  if index >= 0 and indexing.find(Branch(@root, @removed), wrapped, index) is :found(point) {
+    point
+  } else {
+    none
+  }
 }
 
 // Returns how many points are in a scan, which may reach beyond the grid.

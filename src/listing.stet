@@ -19,6 +19,7 @@ pub type Listing<n, S: Shape<n>> {
   claim removals.fit(@removed, 0, Int.max_value())
 
 pub fn start<n, S: Shape<n>>(root: Node<n>, removed: [Int], shape: S, first: Int) -> Listing<n, S> {
+  from removed
   proved require removals.fit(removed, 0, Int.max_value())
 
   claim result.remaining() == points_from(root, removed, shape, max(first, root.first))

@@ -38,7 +38,8 @@ inline fn Arc.covers(self, low: Int, high: Int) -> Bool {
 // take one search, which finds their points in order of number.
 pub type WrappedBox<n> { arcs: [Arc; n] }
 
-pub fn WrappedBox.new(box: Bounds<n>, grid: Bounds<n>) -> WrappedBox<n> {
+// As a method, importers could call this too.
+pub fn wrap<n>(box: Bounds<n>, grid: Bounds<n>) -> WrappedBox<n> {
   var arcs = [Arc { low: 0, high: 0 }; n]
   for axis in 0..n { arcs[axis] = Arc(box, grid, axis) }
   WrappedBox { arcs }
