@@ -48,8 +48,50 @@ fn time_queries<n>(points: Scatter<n>) {
     )
   }
 
+  time_wrapping(points)
   time_scans(points)
   time_outward(points)
+}
+
+// Returns a cube across the grid's corner that holds about this many points.
+fn corner_holding<n>(points: F64, run: Int) -> Bounds<n> {
+  width = width_holding(points, n)
+  cube<n>(-width / 3 - run % (width / 3), width)
+}
+
+// Returns the 2^n parts of such a cube, each shifted back onto the grid.
+fn pieces_of<n>(corner: Bounds<n>) -> List<Bounds<n>> {
+  List.filled_by(1 << n, choice => {
+    var piece = corner
+    for axis in 0..n {
+      is_west = (choice >> axis) % 2 == 1
+      piece.low[axis] = if is_west { corner.low[axis] + side } else { 0 }
+      if is_west { piece.high[axis] = side }
+    }
+
+    piece
+  })
+}
+
+fn time_wrapping<n>(points: Scatter<n>) {
+  for (name, held, runs) in [("a thousand", 1e3, 1000), ("a billion", 1e9, 3)] {
+    time("count {name}, wrapping", runs, run => points.count_wrapping(corner_holding<n>(held, run)))
+    time("count its pieces", runs, run => {
+      pieces_of(corner_holding<n>(held, run)).sum(piece => points.count(piece))
+    })
+  }
+
+  time("nth near the end of it", 3, run => {
+    points.nth_wrapping(corner_holding<n>(1e9, run), 999_000_000)?.number else 0
+  })
+
+  time("list a million, wrapping", 3, run => {
+    points.points_wrapping(corner_holding<n>(1e6, run)).count()
+  })
+
+  time("list its pieces", 3, run => {
+    pieces_of(corner_holding<n>(1e6, run)).sum(piece => points.points(piece).count())
+  })
 }
 
 // Returns a scan near the middle of the grid that holds about this many points.

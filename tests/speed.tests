@@ -58,6 +58,13 @@ fn query_across_a_run<n>(seed: Int, bits: SideBits, chosen: Number) {
   expect quickly(() => points.nth(cell, 0))?.number == next_in_cell
   expect quickly(() => points.points(cell).get(0))?.number == next_in_cell
 
+  var lap_on = copy cell
+  lap_on.low[0] += 1 << bits
+  lap_on.high[0] += 1 << bits
+  expect quickly(() => points.count_wrapping(lap_on)) == left_in_cell
+  expect quickly(() => points.nth_wrapping(lap_on, 0))?.number == next_in_cell
+  expect quickly(() => points.points_wrapping(lap_on).get(0))?.number == next_in_cell
+
   scan = Scan { centre: target, radius: 0 }
   expect quickly(() => points.count_within(scan)) == left_in_cell
   expect quickly(() => points.nth_within(scan, 0))?.number == next_in_cell
@@ -73,6 +80,33 @@ test "no query goes through a run of removed points" (seed: Int, bits: SideBits,
   query_across_a_run<1>(seed, bits, chosen)
   query_across_a_run<2>(seed, bits, chosen)
   query_across_a_run<3>(seed, bits, chosen)
+}
+
+test "a wrapping box that goes all the way round has no edge to search" {
+  points = Scatter.new(1, Bounds { low: [0; 3], high: [1_000_000; 3] }, trillion)
+  all = each(
+    Bounds { low: [333_333; 3], high: [1_333_333; 3] },
+    Bounds { low: [Int.min_value(); 3], high: [Int.max_value(); 3] },
+  )
+  expect quickly(() => points.count_wrapping(all)) == trillion
+  expect quickly(() => points.nth_wrapping(all, trillion - 1))?.number == trillion - 1
+  expect quickly(() => points.points_wrapping(all, trillion - 1).count()) == 1
+
+  flat = Bounds { low: [900_000, 900_000, 333_333], high: [1_100_000, 1_100_000, 333_333] }
+  expect quickly(() => points.count_wrapping(flat)) == 0
+  expect quickly(() => points.nth_wrapping(flat, 0)) is none
+  expect quickly(() => points.points_wrapping(flat).count()) == 0
+}
+
+test "a wrapping box doesn't go through its crowded cells, or those between its pieces" {
+  points = Scatter.new(1, Bounds { low: [0, 0], high: [3, 3] }, trillion)
+  corners = Bounds { low: [-1, -1], high: [1, 1] }
+  count = quickly(() => points.count_wrapping(corners))
+  expect count == [[0, 0], [0, 2], [2, 0], [2, 2]].sum(cell => points.count(model.box_of(cell)))
+  expect quickly(() => points.nth_wrapping(corners, count - 1))?.position == [2, 2]
+
+  after_one = points.count(model.box_of([0, 0]))
+  expect quickly(() => points.points_wrapping(corners, after_one).get(0))?.position == [0, 2]
 }
 
 test "a scan doesn't cost its contents or its hole" {
