@@ -13,7 +13,7 @@ rm -f src/*.tests
 stet add "$package" vast/scatter
 
 cat > src/main.stet <<'END'
-import vast/scatter { Bounds, Listing, Region, Scan, Scatter }
+import vast/scatter { Bounds, Listing, Region, Scan, Scatter, WrappingListing }
 
 fn main() {
   grid = Bounds { low: [0; 4], high: [1000; 4] }
@@ -25,6 +25,11 @@ fn main() {
   _ = (near.width(3), far.is_empty(), near.has(core.low), near.overlaps(far), core.covers(far))
   in_core: Listing<4> = stars.points(core)
   Console.print("{(take in_core).count()} {stars.count(core)} {stars.remaining()}")
+
+  view = Bounds { low: [-300; 4], high: [300; 4] }
+  in_view: WrappingListing<4> = stars.points_wrapping(view)
+  _ = stars.nth_wrapping(view, 1)
+  Console.print("{(take in_view).count()} {stars.count_wrapping(view)}")
 
   shell = Scan { centre: [500; 4], radius: 400, inner_radius: 100 }
   _ = (shell.has(core.low), stars.nth_within(shell, 1))

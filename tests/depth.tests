@@ -15,6 +15,7 @@ fn answers_at_the_bottom<n>(levels: Int) -> Bool {
   first = points.points(cell).get(0) else return false
   points.count(cell) > 0
     and points.nth(cell, 0) == first
+    and points.nth_wrapping(cell, 0) == first
     and points.nearest(cell.low) == [first]
     and points.outward(cell.low).get(0) == first
     and points.nth_within(Scan { centre: cell.low, radius: 0 }, 0) == first

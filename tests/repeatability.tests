@@ -8,6 +8,7 @@ type Query =
   | nth(Corners<2>, Total)
   | nearest(Coordinate, Coordinate)
   | position(Total)
+  | wrapping(Corners<2>)
   | scan(Ring<2>)
   | outward(Coordinate, Coordinate, Total)
 
@@ -20,6 +21,7 @@ fn ask(points: Scatter<2>, query: Query) -> Answer {
     :nth(corners, index) => :point(points.nth(corners.box(), index))
     :nearest(x, y) => :points(points.nearest([x, y], 3))
     :position(number) => :position(points.position(number))
+    :wrapping(corners) => :points(points.points_wrapping(corners.box()).list())
     :scan(ring) => :points(points.points_within(ring.scans()[1]).list())
     :outward(x, y, after) => :point(points.outward([x, y], after).get(2))
   }
