@@ -163,6 +163,8 @@ fn call_everything<n>(grid: Bounds<n>, regions: [Region<n>]) {
   var listing = points.points(grid)
   _ = listing.next()
   _ = (counts_add_up(points, [grid], grid), list_of(points, grid))
+  var in_wrapping = points.points_wrapping(grid)
+  _ = (in_wrapping.next(), points.nth_wrapping(grid, 0), points.count_wrapping(grid))
   scan = Scan { centre: grid.low, radius: 0 }
   var in_scan = points.points_within(scan)
   _ = (in_scan.next(), points.nth_within(scan, 0), list_within(points, scan))

@@ -206,19 +206,43 @@ pub fn Scatter.nth(self, box: Bounds<n>, index: Int) -> Point<n>? {
 // grid comes back in at the opposite edge. A point counts once, even if the box is wider than the
 // grid.
 pub fn Scatter.count_wrapping(self, box: Bounds<n>) -> Int {
-  counting.count(Branch(@root, @removed), wrap(box, @grid))
+  claim result == @numbers_wrapping(box, 0).size
+  claim never panics except ["deep recursion"]
+  claim terminates
+
+  wrapped = wrap(box, @grid)
+  proof @selects_wrapping(box, wrapped, 0)
+  counting.count(Branch(@root, @removed), wrapped)
 }
 
 // Goes through the points in a box that wraps, in order of number, each with its usual position on
 // the grid. To resume, pass the number after the last one that you saw.
 pub fn Scatter.points_wrapping(self, box: Bounds<n>, first: Int = 0) -> WrappingListing<n> {
-  listing.start(@root, @removed, wrap(box, @grid), first)
+  claim result.remaining().map(point => point.number) == @numbers_wrapping(box, max(first, 0))
+  claim every point in result.remaining() { point.position == @position_of(point.number) }
+  claim never panics
+  claim terminates
+
+  wrapped = wrap(box, @grid)
+  proof @selects_wrapping(box, wrapped, max(first, 0))
+  proof listing.are_selected(@root, @removed, wrapped, max(first, 0))
+  listing.start(@root, @removed, wrapped, first)
 }
 
 // Returns the point at this index of a wrapping box's listing, counting from 0, or none if there
 // isn't one. It takes about as long as `count_wrapping` at most, however large the index is.
 pub fn Scatter.nth_wrapping(self, box: Bounds<n>, index: Int) -> Point<n>? {
+  claim (result is not none) == (0 <= index < @numbers_wrapping(box, 0).size)
+  claim if result is some(point) {
+    point.number == @numbers_wrapping(box, 0)[index]
+      and point.position == @position_of(point.number)
+  }
+
+  claim never panics except ["deep recursion"]
+  claim terminates
+
   wrapped = wrap(box, @grid)
+  proof @selects_wrapping(box, wrapped, 0)
   if index >= 0 and indexing.find(Branch(@root, @removed), wrapped, index) is :found(point) {
     point
   } else {
@@ -358,6 +382,18 @@ pub spec fn Scatter.numbers_from(self, box: Bounds<n>, first: Int) -> [Int] {
     .filter(number => box.has(@position_of(number)) and not @removed.has(number))
 }
 
+// The numbers of the points that a wrapping box lands on and that haven't been removed, in order
+// from `first`.
+pub spec fn Scatter.numbers_wrapping(self, box: Bounds<n>, first: Int) -> [Int] {
+  range_list(first, @total())
+    .filter(number => @lands_on(box, @position_of(number)) and not @removed.has(number))
+}
+
+// Whether one of a wrapping box's cells comes back in at this cell of the grid.
+pub spec fn Scatter.lands_on(self, box: Bounds<n>, cell: [Int; n]) -> Bool {
+  wrapping.lands_on(box, @grid, cell)
+}
+
 // The numbers of the points that are in a scan and haven't been removed, in order from `first`.
 pub spec fn Scatter.numbers_within(self, scan: Scan<n>, first: Int) -> [Int] {
   range_list(first, @total())
@@ -374,4 +410,21 @@ pub spec fn Scatter.has_same_points(self, other: Scatter<n>) -> Bool {
   @grid == other.grid
     and @total() == other.total()
     and every number in 0..@total() { @position_of(number) == other.position_of(number) }
+}
+
+// A wrapped box only has to be right about the grid's cells, since every point is in one.
+proof fn Scatter.selects_wrapping(self, box: Bounds<n>, wrapped: WrappedBox<n>, first: Int) {
+  require first >= 0
+  require every cell: [Int; n] {
+    if @grid.has(cell) { wrapped.has(cell) == @lands_on(box, cell) }
+  }
+
+  claim @numbers_wrapping(box, first) == range_list(first, @total())
+    .filter(number => selection.is_selected(@root, @removed, wrapped, number))
+
+  filter_same(
+    range_list(first, @total()),
+    number => @lands_on(box, @position_of(number)) and not @removed.has(number),
+    number => selection.is_selected(@root, @removed, wrapped, number),
+  )
 }

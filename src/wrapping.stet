@@ -12,6 +12,12 @@ type Arc { low: Int, high: Int }
 fn Arc.new<n>(box: Bounds<n>, grid: Bounds<n>, axis: Int) -> Arc {
   require 0 <= axis < n
 
+  claim every at in grid.low[axis]..grid.high[axis] {
+    result.has(at) == reaches(box, grid, axis, at)
+  } by {
+    by_distance_ahead(box, grid, axis, at)
+  }
+
   length = i128(box.width(axis))
   lap = i128(grid.width(axis))
   if length >= lap { return Arc { low: grid.low[axis], high: grid.high[axis] } }
@@ -40,8 +46,21 @@ pub type WrappedBox<n> { arcs: [Arc; n] }
 
 // As a method, importers could call this too.
 pub fn wrap<n>(box: Bounds<n>, grid: Bounds<n>) -> WrappedBox<n> {
+  claim every cell: [Int; n] {
+    if grid.has(cell) { result.has(cell) == lands_on(box, grid, cell) }
+  }
+
   var arcs = [Arc { low: 0, high: 0 }; n]
-  for axis in 0..n { arcs[axis] = Arc(box, grid, axis) }
+  for axis in 0..n {
+    invariant every done in 0..axis {
+      every at in grid.low[done]..grid.high[done] {
+        arcs[done].has(at) == reaches(box, grid, done, at)
+      }
+    }
+
+    arcs[axis] = Arc(box, grid, axis)
+  }
+
   WrappedBox { arcs }
 }
 
@@ -51,15 +70,25 @@ pub WrappedBox<n> is Shape<n> {
   }
 
   inline fn may_overlap(self, box: Bounds<n>) -> Bool {
-    n.all_below(axis => @arcs[axis].overlaps(box.low[axis], box.high[axis]))
+    for axis, arc in @arcs {
+      if not arc.overlaps(box.low[axis], box.high[axis]) { return false }
+    }
+
+    true
   }
 
   inline fn covers(self, box: Bounds<n>) -> Bool {
-    n.all_below(axis => @arcs[axis].covers(box.low[axis], box.high[axis]))
+    for axis, arc in @arcs {
+      if not arc.covers(box.low[axis], box.high[axis]) { return false }
+    }
+
+    true
   }
 
   // As for an ordinary box, it only draws the coordinates that could be outside.
   inline fn has_point(self, leaf: Node<n>, number: Int) -> Bool {
+    claim result == @has(leaf.point(number).position)
+
     var is_inside = true
     for axis, arc in @arcs {
       if arc.covers(leaf.bounds.low[axis], leaf.bounds.high[axis]) { continue }
@@ -68,4 +97,50 @@ pub WrappedBox<n> is Shape<n> {
 
     is_inside
   }
+}
+
+// The claims are written in terms of these definitions, which are never compiled.
+
+// Whether one of a box's cells comes back in at this cell of the grid.
+pub spec fn lands_on<n>(box: Bounds<n>, grid: Bounds<n>, cell: [Int; n]) -> Bool {
+  every axis in 0..n { reaches(box, grid, axis, cell[axis]) }
+}
+
+// The same, for the coordinates on one axis.
+spec fn reaches<n>(box: Bounds<n>, grid: Bounds<n>, axis: Int, at: Int) -> Bool {
+  0 <= axis < n and any from in box.low[axis]..box.high[axis] {
+    back_in(from, grid.low[axis], grid.high[axis]) == at
+  }
+}
+
+// Where a coordinate comes back in, on a grid from `low` to `high`.
+spec fn back_in(at: Int, low: Int, high: Int) -> Int {
+  if low < high { low + (at - low).floor_mod(high - low) } else { at }
+}
+
+// A box reaches a coordinate if it's longer than the way round to there from its low edge.
+proof fn by_distance_ahead<n>(box: Bounds<n>, grid: Bounds<n>, axis: Int, at: Int) {
+  require 0 <= axis < n, grid.low[axis] <= at < grid.high[axis]
+
+  spec lap = grid.high[axis] - grid.low[axis]
+  spec start = back_in(box.low[axis], grid.low[axis], grid.high[axis])
+  spec ahead = if at >= start { at - start } else { at + lap - start }
+
+  claim reaches(box, grid, axis, at) == (ahead < box.high[axis] - box.low[axis])
+
+  prove every from in box.low[axis]..=box.low[axis] + ahead {
+    (back_in(from, grid.low[axis], grid.high[axis]) == at) == (from == box.low[axis] + ahead)
+  } by {
+    stepping(box.low[axis] - grid.low[axis], from - box.low[axis], lap)
+  }
+
+  prove back_in(box.low[axis] + ahead, grid.low[axis], grid.high[axis]) == at
+}
+
+proof fn stepping(from: Int, step: Int, lap: Int) {
+  require 0 <= step <= lap, lap > 0
+
+  spec end = from.floor_mod(lap) + step
+
+  claim (from + step).floor_mod(lap) == if end < lap { end } else { end - lap }
 }
