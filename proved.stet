@@ -1,6 +1,7 @@
 // Laws about several calls. This file is only here for its proofs, and users can't import it.
 
 import ./scatter { Bounds, Count, Point, Region, Scan, Scatter }
+import ./src/wrapping
 
 // The counts of disjoint boxes add up to the count of their union.
 pub fn counts_add_up<n>(points: Scatter<n>, parts: [Bounds<n>], whole: Bounds<n>) -> Bool {
@@ -57,6 +58,60 @@ pub fn list_within<n>(points: Scatter<n>, scan: Scan<n>) -> List<Point<n>> {
   claim terminates
 
   points.points_within(scan).list()
+}
+
+// The same goes for a wrapping box, whose points are given where they are on the grid.
+pub fn list_wrapping<n>(points: Scatter<n>, box: Bounds<n>) -> List<Point<n>> {
+  claim if points.count_wrapping(box) returns count { result.size == count }
+  claim every index, point in result {
+    if points.nth_wrapping(box, index) returns found { found == point }
+  }
+
+  claim every point in result {
+    points.grid.has(point.position)
+      and points.has(point.number)
+      and if points.position(point.number) returns position { position == point.position }
+  }
+
+  claim never panics
+  claim terminates
+
+  points.points_wrapping(box).list()
+}
+
+// A box that lies wholly on the grid gives the same answers with wrapping as without.
+pub fn same_on_the_grid<n>(points: Scatter<n>, box: Bounds<n>, first: Int, index: Int) -> Bool {
+  require points.grid.covers(box)
+
+  claim result
+
+  proof select_the_same_on_the_grid(points, box, 0)
+  proof select_the_same_on_the_grid(points, box, max(first, 0))
+  points.count_wrapping(box) == points.count(box)
+    and points.nth_wrapping(box, index) == points.nth(box, index)
+    and points.points_wrapping(box, first).list() == points.points(box, first).list()
+}
+
+// Moving a wrapping box by the grid's width along any axis changes none of its answers.
+pub fn same_a_lap_on<n>(
+  points: Scatter<n>,
+  box: Bounds<n>,
+  axis: Int,
+  first: Int,
+  index: Int,
+) -> Bool {
+  require 0 <= axis < n
+
+  claim result
+
+  var moved = box
+  moved.low[axis] = Int(i128(box.low[axis]) + points.grid.width(axis))
+  moved.high[axis] = Int(i128(box.high[axis]) + points.grid.width(axis))
+  proof select_the_same_a_lap_on(points, box, moved, 0)
+  proof select_the_same_a_lap_on(points, box, moved, max(first, 0))
+  points.count_wrapping(moved) == points.count_wrapping(box)
+    and points.nth_wrapping(moved, index) == points.nth_wrapping(box, index)
+    and points.points_wrapping(moved, first).list() == points.points_wrapping(box, first).list()
 }
 
 // The counts of a circle and of the rings around it add up to the count of the whole. The circle
@@ -164,7 +219,8 @@ fn call_everything<n>(grid: Bounds<n>, regions: [Region<n>]) {
   _ = listing.next()
   _ = (counts_add_up(points, [grid], grid), list_of(points, grid))
   var in_wrapping = points.points_wrapping(grid)
-  _ = (in_wrapping.next(), points.nth_wrapping(grid, 0), points.count_wrapping(grid))
+  _ = (in_wrapping.next(), points.nth_wrapping(grid, 0), list_wrapping(points, grid))
+  _ = (same_on_the_grid(points, grid, 0, 0), same_a_lap_on(points, grid, 0, 0, 0))
   scan = Scan { centre: grid.low, radius: 0 }
   var in_scan = points.points_within(scan)
   _ = (in_scan.next(), points.nth_within(scan, 0), list_within(points, scan))
@@ -228,6 +284,37 @@ proof fn add_one_ring<n>(
 
   if first < points.total() {
     add_one_ring(points, circle, ring, whole, first + 1)
+    range_list_join(first, first + 1, points.total())
+  }
+}
+
+proof fn select_the_same_on_the_grid<n>(points: Scatter<n>, box: Bounds<n>, first: Int) {
+  require points.grid.covers(box), first >= 0
+
+  claim points.numbers_wrapping(box, first) == points.numbers_from(box, first)
+  decreases points.total() - first
+
+  if first < points.total() {
+    wrapping.on_the_grid(box, points.grid, points.position_of(first))
+    select_the_same_on_the_grid(points, box, first + 1)
+    range_list_join(first, first + 1, points.total())
+  }
+}
+
+proof fn select_the_same_a_lap_on<n>(
+  points: Scatter<n>,
+  box: Bounds<n>,
+  moved: Bounds<n>,
+  first: Int,
+) {
+  require wrapping.is_moved_by_a_lap(box, moved, points.grid), first >= 0
+
+  claim points.numbers_wrapping(moved, first) == points.numbers_wrapping(box, first)
+  decreases points.total() - first
+
+  if first < points.total() {
+    wrapping.a_lap_on(box, moved, points.grid, points.position_of(first))
+    select_the_same_a_lap_on(points, box, moved, first + 1)
     range_list_join(first, first + 1, points.total())
   }
 }

@@ -118,6 +118,41 @@ spec fn back_in(at: Int, low: Int, high: Int) -> Int {
   if low < high { low + (at - low).floor_mod(high - low) } else { at }
 }
 
+// Whether a box has moved forward by the grid's width on some axes, and not at all on the rest.
+pub spec fn is_moved_by_a_lap<n>(box: Bounds<n>, moved: Bounds<n>, grid: Bounds<n>) -> Bool {
+  every axis in 0..n {
+    moved.high[axis] - moved.low[axis] == box.high[axis] - box.low[axis]
+      and (moved.low[axis] == box.low[axis] or moved.low[axis] == box.low[axis] + grid.width(axis))
+  }
+}
+
+pub proof fn on_the_grid<n>(box: Bounds<n>, grid: Bounds<n>, cell: [Int; n]) {
+  require grid.covers(box), grid.has(cell)
+
+  claim lands_on(box, grid, cell) == box.has(cell)
+
+  prove every axis in 0..n {
+    reaches(box, grid, axis, cell[axis]) == (box.low[axis] <= cell[axis] < box.high[axis])
+  } by {
+    by_distance_ahead(box, grid, axis, cell[axis])
+  }
+}
+
+pub proof fn a_lap_on<n>(box: Bounds<n>, moved: Bounds<n>, grid: Bounds<n>, cell: [Int; n]) {
+  require is_moved_by_a_lap(box, moved, grid), grid.has(cell)
+
+  claim lands_on(moved, grid, cell) == lands_on(box, grid, cell)
+
+  prove every axis in 0..n {
+    reaches(moved, grid, axis, cell[axis]) == reaches(box, grid, axis, cell[axis])
+  } by {
+    lap = grid.high[axis] - grid.low[axis]
+    stepping(box.low[axis] - grid.low[axis], lap, lap)
+    by_distance_ahead(box, grid, axis, cell[axis])
+    by_distance_ahead(moved, grid, axis, cell[axis])
+  }
+}
+
 // A box reaches a coordinate if it's longer than the way round to there from its low edge.
 proof fn by_distance_ahead<n>(box: Bounds<n>, grid: Bounds<n>, axis: Int, at: Int) {
   require 0 <= axis < n, grid.low[axis] <= at < grid.high[axis]
