@@ -168,8 +168,6 @@ proof fn by_distance_ahead<n>(box: Bounds<n>, grid: Bounds<n>, axis: Int, at: In
   } by {
     stepping(box.low[axis] - grid.low[axis], from - box.low[axis], lap)
   }
-
-  prove back_in(box.low[axis] + ahead, grid.low[axis], grid.high[axis]) == at
 }
 
 proof fn stepping(from: Int, step: Int, lap: Int) {
