@@ -45,6 +45,16 @@ test "a wrapping box has the points of the cells that it lands on, once each" {
   }
 }
 
+test "wrapping boxes that share no cell of the grid add up" (world: World<2>, at: Corners<2>) {
+  points = world.scatter()
+  var whole = at.box()
+  whole.high[0] = min(whole.high[0], whole.low[0] + Int(points.grid.width(0)))
+  for x in whole.low[0]..=whole.high[0] {
+    (west, east) = whole.cut(0, x)
+    expect points.count_wrapping(west) + points.count_wrapping(east) == points.count_wrapping(whole)
+  }
+}
+
 test "a box wraps at the grid's edges, though only a region has points" {
   west = Bounds { low: [0], high: [10] }
   grid = Bounds { low: [0], high: [100] }
