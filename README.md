@@ -16,6 +16,10 @@ fn main() {
     Console.print("star {star.number} is at {star.position}")
   }
 
+  // This view lies across the east edge. With wrapping, the rest of it comes back in at the west.
+  view = Bounds { low: [999_990_000, 0], high: [1_000_010_000, 20_000] }
+  Console.print("{stars.count_wrapping(view)} stars are in view")
+
   scanner = Scan { centre: [7, 7], radius: 35_000_000 }
   Console.print("{stars.count_within(scanner)} stars are in range")
 
@@ -51,6 +55,7 @@ A grid has any number of axes, and its coordinates are Ints. A `Bounds` includes
 | `nearest(target, limit)` | Returns the nearest points in a straight line, or just one by default. A tie goes to the lower number. |
 | `outward(target, after)` | Goes through all the points in that same order, working each out as it's needed. To resume, pass the number of the last one that you saw as `after`, even if you've since removed it. A number that never existed finds nothing. |
 | `count_within(scan)`, `points_within(scan, first)`, `nth_within(scan, index)` | Do for a scan what `count`, `points` and `nth` do for a box. |
+| `count_wrapping(box)`, `points_wrapping(box, first)`, `nth_wrapping(box, index)` | Do the same for a box that wraps around the grid's edges. No other call wraps. |
 | `position(number)`, `has(number)` | Say where a point is, and whether it's there. |
 | `remove(number)`, `restore(number)` | Take a point out of every answer, and put it back. No other point moves or changes its number. |
 | `total()`, `remaining()`, `removed`, `grid` | Give the number defined, the number left, the removed numbers and the grid. |
@@ -68,9 +73,11 @@ These are the calls on a `Bounds`. Each takes any box and any coordinates. Axes 
 
 **A `Scan`** has the cells whose straight-line distance from its `centre` is at most its `radius`, and more than its `inner_radius` if you give one. So it's a circle or a ring on a plane, and a ball or a shell in space. `scan.has(position)` says whether a cell is in it. Distances are exact, and any centre and radii will do. A radius of 0 has just the centre's cell. A scan is empty if its radius is negative, or is no more than its inner radius. A negative inner radius leaves nothing out.
 
+**To wrap a box,** pass it to one of the `_wrapping` calls. Whatever part of it is beyond an edge of the grid comes back in at the opposite edge, on every axis, however far away it is. On a grid from 0 to 100, coordinate 100 is 0 again, and -1 is 99. So to cross that edge, ask for 95 to 105, or -5 to 5. The box from 95 to 5 is inside out, and still empty. Points come in order of number, with their usual positions on the grid. Each comes once, even if the box is wider than the grid.
+
 **Densities** are whole numbers, and only their ratios matter. Cells outside every region have the `background` density, which is 1 unless you pass another. Where regions overlap, the last one wins, except that a zero always wins. So to have points only inside your regions, pass `background: 0`, and not a zero region that covers the grid.
 
-**To remove the points in a box,** loop over `points(box).list()`, since a scatter can't change while a listing of it is in use. The same goes for a scan. To remove a point as you go outward, leave the loop, remove it, and resume after its number.
+**To remove the points in a box,** loop over `points(box).list()`, since a scatter can't change while a listing of it is in use. The same goes for a scan or a wrapping box. To remove a point as you go outward, leave the loop, remove it, and resume after its number.
 
 **To save a scatter,** keep the arguments of `new` and the list `removed`. To load it, call `new` and `remove` each of those numbers, in the list's own order. A million take 0.07 s that way, and about 70 s in scattered order. Changing any argument, even the total or one region, may move every point.
 
@@ -114,12 +121,21 @@ These times are from the same benchmark on a machine that's about half as fast, 
 - `outward` keeps that edge in memory, unlike the other queries. In space, that's 30 MB after 50 million points, 200 MB after a billion, and 4 GB after 100 billion, where resuming takes 52 s.
 - Where `nearest` is slow, `outward` takes two or three times as long, and also up to 300 MB for each second. On 16 axes, its first three points took 2 s and 650 MB. On 20, where `nearest` took 84 s, it used up 24 GB.
 
+A wrapping box takes about as long as asking about its pieces yourself. These times are from one run of the benchmark, for a box across the grid's corner, with the time for its 2, 4 or 8 pieces in brackets.
+
+| | On a line | On a plane | In space |
+|-|-:|-:|-:|
+| Counting a thousand | 6 µs (6) | 16 µs (19) | 41 µs (43) |
+| Counting a billion | 7 µs (5) | 11 ms (10) | 0.20 s (0.19) |
+| Listing a million | 85 ms (88) | 21 ms (29) | 28 ms (33) |
+
 ## What's proved
 These are proved for grids with one, two and three axes.
 - `Scatter.new` fails with `NoRoom` exactly when there are points to place and no cell of the grid has a positive density.
 - Each number below the total has one position, which is on the grid and outside every region of zero density. With `background: 0`, it's inside a region of positive density.
 - On a line, the numbers are in order of position, with any regions.
 - `count`, `points` and `nth` give just what you'd get by checking every point's position against the box and leaving out the removed ones. So a listing matches its count, `remaining` is the grid's count, and the counts of disjoint boxes add up to that of their union (proved.stet).
+- `count_wrapping`, `points_wrapping` and `nth_wrapping` give just the points left whose cells the box lands on when it wraps, each once and at its usual position, for any box. So a wrapping box's listing matches its count, a box that's wholly on the grid gives the same answers with wrapping as without, and moving a box by the grid's width along any axis changes none of its answers (proved.stet).
 - A scan's `has` is true of just the cells whose exact distance is in its range, for any centre and radii.
 - `count_within`, `points_within` and `nth_within` give just what you'd get by checking every point's position against the scan and leaving out the removed ones. So a scan's listing matches its count, and the counts of a circle and of the rings around it add up to that of the whole (proved.stet).
 - `nearest` gives the nearest points that haven't been removed, in order, by exact distance.
@@ -132,7 +148,7 @@ These are proved for grids with one, two and three axes.
 Answers can't depend on the order of queries, since a query only reads the scatter, and the package has no cache and uses no ports.
 
 **Where the proofs stop**
-- `new`, `position`, `count`, `nth`, `count_within`, `nth_within` and `nearest` are recursive, as is starting `outward` with `after`, and no proof rules out running out of stack. Tests try 20,000 nested regions on a line, and a region on 50 axes. `new` does run out with one region on 2,000 axes, four nested ones on 1,000, or a thousand on 500.
+- `new`, `position`, `count`, `nth`, `count_wrapping`, `nth_wrapping`, `count_within`, `nth_within` and `nearest` are recursive, as is starting `outward` with `after`, and no proof rules out running out of stack. Tests try 20,000 nested regions on a line, and a region on 50 axes. `new` does run out with one region on 2,000 axes, four nested ones on 1,000, or a thousand on 500.
 - `new` divides one big integer by another to get each chance, and Stet's `big` makes no claim about that division. So the result's range is checked at run time, and `new` would panic if it were wrong.
 - A negative total, density or limit is the caller's mistake, as is an axis that the box doesn't have. Each panics if the compiler doesn't catch it.
 - Nothing is proved about how much time or memory a call takes.
@@ -143,5 +159,6 @@ Answers can't depend on the order of queries, since a query only reads the scatt
 - That a seed keeps giving the same points. tests/placement.tests pins points from thousands of scatters on 1, 2, 3 and 5 axes, and the tests in src/ pin the draws on both sides of each change of method. An edit that moves only very rare points could still get past them.
 - That `is_empty`, `has`, `overlaps` and `covers` give the right answers. They're compared with the cells of every pair of small boxes on a plane, except for whether a box covers an empty one.
 - That a query jumps over a run of removed numbers, and doesn't go through them.
+- That a wrapping box doesn't go through a crowded cell, and has no edge to search if it goes all the way round. How its time compares with that of its pieces is only measured, by the benchmark.
 - That a scan doesn't cost its contents or its hole, that going outward starts and resumes at once in a crowded cell, and that resuming doesn't go through the points that it has passed.
 - Grids with more than three axes, of which the tests try only a few.
