@@ -163,10 +163,18 @@ proof fn by_distance_ahead<n>(box: Bounds<n>, grid: Bounds<n>, axis: Int, at: In
 
   claim reaches(box, grid, axis, at) == (ahead < box.high[axis] - box.low[axis])
 
-  prove every from in box.low[axis]..=box.low[axis] + ahead {
-    (back_in(from, grid.low[axis], grid.high[axis]) == at) == (from == box.low[axis] + ahead)
-  } by {
-    stepping(box.low[axis] - grid.low[axis], from - box.low[axis], lap)
+  first_reached(box.low[axis], ahead, grid.low[axis], grid.high[axis], at)
+}
+
+// Going forward from a coordinate, the first that comes back in at `at` is this far ahead.
+proof fn first_reached(from: Int, ahead: Int, low: Int, high: Int, at: Int) {
+  require low <= at < high, 0 <= ahead < high - low
+  require back_in(from, low, high) + ahead == at
+    or back_in(from, low, high) + ahead == at + high - low
+
+  claim back_in(from + ahead, low, high) == at by { stepping(from - low, ahead, high - low) }
+  claim every nearer in from..from + ahead { back_in(nearer, low, high) != at } by {
+    stepping(from - low, nearer - from, high - low)
   }
 }
 
