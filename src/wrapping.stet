@@ -173,9 +173,7 @@ proof fn first_reached(from: Int, ahead: Int, low: Int, high: Int, at: Int) {
     or back_in(from, low, high) + ahead == at + high - low
 
   claim back_in(from + ahead, low, high) == at by { stepping(from - low, ahead, high - low) }
-  claim every nearer in from..from + ahead { back_in(nearer, low, high) != at } by {
-    stepping(from - low, nearer - from, high - low)
-  }
+  claim every nearer in from..from + ahead { back_in(nearer, low, high) != at }
 }
 
 proof fn stepping(from: Int, step: Int, lap: Int) {
