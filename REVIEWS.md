@@ -22,3 +22,19 @@ None of these gives a wrong answer. The times are for a trillion points.
 3. **How many removals is "a small overlay"?** A million in random order took 74 s, since each shifts a sorted list. A tree would mend that, but `removed` would no longer be a plain list.
 4. **Should `Bounds.width` and `Bounds.cut` be in the interface?** README.md doesn't offer them, but importers can call them. Their `require` lines make them panic on an axis that's inside out, though every other call takes that as an empty box. Hiding them would break any importer that uses them.
 5. **Does anyone need thousands of axes?** With one region, `new` worked on 1,000 axes, and ran out of stack and panicked on 2,000.
+
+## 2027-01-09: a second review, after scans, going outward and wrapping
+I found no bug. Two slow cases are for the owner to decide.
+
+### What I tried
+- 5,000 random scatters on 1, 2, 3, 4, 7 and 20 axes, against a model in Python that checks every point. They had regions, runs of removals, crowded cells that tie, and coordinates and radii up to the ends of Int. All 74,000 boxes, wrapping boxes, scans and searches matched, in their counts, listings, indexes and resuming. Development and optimized builds gave the same output.
+- Wrapping boxes that are flat, inside out, far off the grid, and within a cell of the grid's width. Wide ones gave each point once, as NOTES.md's open question says. A corner, a slab and all but one layer of space took about as long as their pieces or a plain box of that size, or less.
+- Counts across overlapping regions, over 2,000 seeds. They had the right mean and spread, with up to the largest total.
+- `nearest` and `outward` in a void, beside a dense core, on flat grids, in crowded cells and from far off the grid. Also a million tiled regions, no axes, and a chance too small for a float.
+- README.md's example as an importer. Importers on 1, 3, 5, 8 and 16 axes all passed `stet release`.
+- What the claims permit. They still fix every answer once the points are placed, and still allow any placing and any amount of time or memory. A negative total, density or limit panics, as README.md says. I didn't repeat the gaps that the owner answered above.
+
+### For the owner to decide
+Neither gives a wrong answer. Both are with seed 42 and a trillion points in space, from -1,000,000,000 to 1,000,000,000 on each axis.
+1. **Is it acceptable that removing points as you go outward takes minutes?** README.md says to leave the loop, remove the point, and resume after its number. From `[7, 7, 7]`, 10,000 rounds of that took 6 s, and 100,000 took four to five minutes. Taking and removing `nearest` each time took 94 s, and asking for them all at once and then removing them took 0.5 s. NOTES.md lets each resume cost its circle's edge, so I don't count this as a bug. But the way that README.md recommends is the slowest of the three, and it doesn't say so.
+2. **Is it acceptable that a target far off the grid is slow, even on a cube?** From `[1_000_000_000_000_000_000, 5, 5]`, the nearest 1,000 took 6 to 9 s. Going outward for the same points took 28 to 36 s and 3.1 GB, where from `[7, 7, 5]` it takes 1 ms. At 10^15 on that axis it took 2.4 s and 250 MB, and at 10^12 it took 0.06 s. A target well off to one side was fast. NOTES.md lets going outward use up the memory "very far out", but README.md only warns of billions of points, thin grids, holes and many axes. It may matter more now that a ship's coordinates "just keep growing", since these two calls don't wrap.
