@@ -130,29 +130,43 @@ A wrapping box takes about as long as asking about its pieces yourself. These ti
 | Listing a million | 85 ms (88) | 21 ms (29) | 28 ms (33) |
 
 ## What's proved
-These are proved for grids with one, two and three axes.
+These are proved for grids with one, two and three axes. Where it says (proved.stet), that file has the law.
+
+**Placing the points**
 - `Scatter.new` fails with `NoRoom` exactly when there are points to place and no cell of the grid has a positive density.
 - Each number below the total has one position, which is on the grid and outside every region of zero density. With `background: 0`, it's inside a region of positive density.
 - On a line, the numbers are in order of position, with any regions.
-- `count`, `points` and `nth` give just what you'd get by checking every point's position against the box and leaving out the removed ones. So a listing matches its count, `remaining` is the grid's count, and the counts of disjoint boxes add up to that of their union (proved.stet).
-- `count_wrapping`, `points_wrapping` and `nth_wrapping` give just the points left whose cells the box lands on when it wraps, each once and at its usual position, for any box. So a wrapping box's listing matches its count, a box that's wholly on the grid gives the same answers with wrapping as without, and moving a box by the grid's width along any axis changes none of its answers (proved.stet).
-- A scan's `has` is true of just the cells whose exact distance is in its range, for any centre and radii.
-- `count_within`, `points_within` and `nth_within` give just what you'd get by checking every point's position against the scan and leaving out the removed ones. So a scan's listing matches its count, and the counts of a circle and of the rings around it add up to that of the whole (proved.stet).
-- `nearest` gives the nearest points that haven't been removed, in order, by exact distance.
-- `outward` gives each point that's left exactly once, nearest first, with a tie going to the lower number. With `after`, it gives just those that follow that point, whether or not it has been removed, and none if it never existed. So it gives the same points as `nearest`, in the same order, wherever you stop and resume (proved.stet).
 - Removing or restoring a point changes nothing about any other.
-- `width` and `cut` give just what their table says, for any box and any `at`. So the two parts of a cut share no cell, and together have exactly the cells of the box (proved.stet).
-- A cut that's between the box's edges, or on one, only moves one edge of each part to `at`. One that misses the box gives the box itself as one part.
-- Every call under "Calls" ends, and so does a listing or an outward search, and each of its steps. None panics, except as the next list says. No box and no coordinate makes a call on a box panic (proved.stet).
 
-Answers can't depend on the order of queries, since a query only reads the scatter, and the package has no cache and uses no ports.
+**Boxes, wrapping boxes and scans**
+- Counting, listing and indexing give just what you'd get by checking every point's position and leaving out the removed ones. So a listing matches its count (proved.stet), and `remaining` is the grid's count.
+- If you divide a box into boxes that share no cell, their counts add up to its count (proved.stet).
+- A wrapping box of any size, anywhere, has just the points whose cells it lands on. Each comes once, at its usual position.
+- A box that's wholly on the grid gives the same answers with wrapping as without. Moving a wrapping box by the grid's width along any axis changes none of its answers (proved.stet).
+- A scan has just the cells whose exact distance is in its range, for any centre and radii. The counts of a circle and of the rings around it add up to that of the whole (proved.stet).
+
+**The nearest points**
+- `nearest` gives the nearest points that are left, in order of exact distance. A tie goes to the lower number.
+- `outward` gives each point that's left exactly once, in the same order as `nearest`, wherever you stop and resume (proved.stet).
+- With `after`, it gives just the points that follow that one, even if you've removed it. If it never existed, it gives none.
+
+**Measuring and cutting a box**
+- `width` and `cut` give just what their table says, for any box and any `at`. So the two parts of a cut share no cell, and together have exactly the cells of the box (proved.stet).
+- If `at` is between the box's edges, or on one, each part is the box with one edge moved to `at`. Otherwise, one part is the box itself.
+
+**Ending without a panic**
+- Every call under "Calls" ends. So does each step of a listing or an outward search, and each of those runs out of points in the end.
+- None of them panics, except as the next list says. No box and no coordinate makes a call on a box panic (proved.stet).
+
+Answers can't depend on the order of queries, since a query only reads the scatter, and the package has no cache and does no input or output.
 
 **Where the proofs stop**
-- `new`, `position`, `count`, `nth`, `count_wrapping`, `nth_wrapping`, `count_within`, `nth_within` and `nearest` are recursive, as is starting `outward` with `after`, and no proof rules out running out of stack. Tests try 20,000 nested regions on a line, and a region on 50 axes. `new` does run out with one region on 2,000 axes, four nested ones on 1,000, or a thousand on 500.
-- `new` divides one big integer by another to get each chance, and Stet's `big` makes no claim about that division. So the result's range is checked at run time, and `new` would panic if it were wrong.
+- They say which cells a point may be in, and not which of those it gets. That the points are random, and stay put in later versions, is only tested.
+- Nothing is proved about how much time or memory a call takes, so a call can still be very slow, or run out of memory. "Speed" has examples.
+- No proof rules out running out of stack, in `new`, `position`, `nearest`, any of the `count` and `nth` calls, or starting `outward` with `after`. Tests try 20,000 nested regions on a line, and a region on 50 axes. `new` does run out with one region on 2,000 axes, four nested ones on 1,000, or a thousand on 500.
+- `new` works out chances by dividing big integers, and Stet's `big` package makes no claim about that division. So each result's range is checked at run time, and `new` would panic if it were wrong.
 - A negative total, density or limit is the caller's mistake, as is an axis that the box doesn't have. Each panics if the compiler doesn't catch it.
-- Nothing is proved about how much time or memory a call takes.
-- The proofs assume the claims of std and `big`, and take `Bounds.has` as the meaning of being in a box. Tests compare that with a plain version.
+- The proofs assume the claims of Stet's standard library and of `big`. They take `Bounds.has` as the meaning of being in a box, and that call itself is only tested.
 
 ## What's only tested
 - That the points are random and follow the densities, including that the last of several overlapping regions wins. The draws are compared with the exact distribution, up to the largest total. Chances are worked out in 64-bit floats.
