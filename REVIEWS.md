@@ -38,3 +38,20 @@ I found no bug. Two slow cases are for the owner to decide.
 Neither gives a wrong answer. Both are with seed 42 and a trillion points in space, from -1,000,000,000 to 1,000,000,000 on each axis.
 1. **Is it acceptable that removing points as you go outward takes minutes?** README.md says to leave the loop, remove the point, and resume after its number. From `[7, 7, 7]`, 10,000 rounds of that took 6 s, and 100,000 took four to five minutes. Taking and removing `nearest` each time took 94 s, and asking for them all at once and then removing them took 0.5 s. NOTES.md lets each resume cost its circle's edge, so I don't count this as a bug. But the way that README.md recommends is the slowest of the three, and it doesn't say so.
 2. **Is it acceptable that a target far off the grid is slow, even on a cube?** From `[1_000_000_000_000_000_000, 5, 5]`, the nearest 1,000 took 6 to 9 s. Going outward for the same points took 28 to 36 s and 3.1 GB, where from `[7, 7, 5]` it takes 1 ms. At 10^15 on that axis it took 2.4 s and 250 MB, and at 10^12 it took 0.06 s. A target well off to one side was fast. NOTES.md lets going outward use up the memory "very far out", but README.md only warns of billions of points, thin grids, holes and many axes. It may matter more now that a ship's coordinates "just keep growing", since these two calls don't wrap.
+
+## 2027-01-09: a third review, of other targets, importers and regions far apart
+I found no wrong answer, and nothing that I count as a bug. One panic and two slow cases are for the owner to decide.
+
+### What I tried
+- The tests as Wasm and as JavaScript. The pinned points are the same in both. One test, of a ball of a billion points, ran out of its 30 s as JavaScript, and Wasm doesn't run the tests of speed.
+- The benchmark from before wrapping, built against the code then and now. Every answer was the same, and the times differed by no more than noise.
+- Importers on 0, 6, 12, 20, 32 and 64 axes, which all passed `stet release`.
+- Saving to JSON and loading as README.md says, with the lowest seed, the largest grid, total and density, and 100,000 removals. A negative density in the file is refused as it's read. Restoring in a copy leaves the original alone, and four cores query one scatter with 10,000 regions nearly four times as fast as one.
+- Randomness below the level of a box: the counts of single cells on grids of odd width, the low bits of coordinates, consecutive points, repeated positions, the gaps between timestamps and neighbouring seeds. All were as chance would have them.
+- About 35,000 random scatters of a trillion points, on a plane and in space, with up to six square regions of very different sizes and densities. `nearest` and `outward` always agreed on the first point and the thousandth. Timing those, and more with no background, led to 2 and 3 below.
+- The gap that README.md names about the stack, on 100 to 999 axes.
+
+### For the owner to decide
+1. **Is it acceptable that `nearest` panics on just under a thousand axes?** Take seed 1, 10,000 points, the grid `[0; 950]` to `[1000; 950]`, and one region from `[1; 950]` to `[999; 950]` of density 2. `new`, `count`, `nth` and `outward` work, but `nearest([500; 950])` panics with "The recursion is too deep". It should give point 1410, as `outward` does. The same works on 900 axes, though there it panicked too with the largest total, in a task. Rule 10 of NOTES.md only lets `new` run out of stack, so either that rule or `nearest` is wrong. I don't count it, since README.md names the gap, and this is close to the thousands of axes that needn't work.
+2. **Is it acceptable that `nearest` can take seconds for points that are right beside the target?** Take seed 42, a trillion points, the grid `[0; 3]` to `[4 × 10^18; 3]` and no background. Put four cubes of side 10^9 and density 1 in a row, with their low corners at `[i × 10^18, 0, 0]` for i from 0 to 3. From `[2 × 10^18, 500_000_000, 500_000_000]`, on the third cube's face, the nearest 1,000 take 0.6 ms. From one cell to the west they take 2.8 s, where `outward` gives the same points in 0.8 ms. With 10^15 in place of 10^18 it's 1 s. Random regions with a background did the same, at up to 0.4 s. README.md's warnings don't cover this, since everything is a cube and nothing is removed, and it says that `outward` is slower still where `nearest` is slow. No such call took minutes, but a ship that asked on every frame would stall.
+3. **The second review's far target is as slow on the grid, so does that change its answer?** Take seed 42, a trillion points, a grid from -10^18 to 10^18 in space, no background, and one region from -10^9 to 10^9. From `[10^18 - 1, 5, 5]`, the nearest 1,000 took 5 s, and going outward for them took 27 s and 3.1 GB. So keeping a ship's coordinates on the grid doesn't avoid it.
