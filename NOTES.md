@@ -1,13 +1,12 @@
 # Notes
 
 ## Open questions
-- **Did case 2 of the ticket on wrapping mean index 8?** It says "Index 7 is point 656, at `[99, 0]`", but in its own listing, counting from 0, index 7 is point 653 and index 8 is point 656. Cases 4 and 5 count from 0, as does `nth`, which has to agree on a box that's on the grid. So `nth_wrapping` counts from 0, and gives point 653, at `[96, 4]`, for index 7.
-- **Should a wrapping box that's wider than the grid have a point once, or once for each lap?** The ticket doesn't say. It has it once, as rule 4 asks, and since a number couldn't say which lap to resume from. So for rule 3, wrapping boxes are only disjoint if they share no cell once they're wrapped. On a grid from 0 to 100, the boxes from 0 to 100, from 100 to 200 and from 0 to 200 all have the same count.
+None.
 
 ## Rules that must always hold
 1. There are exactly as many points as I asked for, less those that I removed, and all are on the grid.
 2. The same seed and settings give me the same answers, whatever I asked before, and in every later version.
-3. The counts of disjoint boxes add up exactly to the count of their union.
+3. The counts of disjoint boxes add up exactly to the count of their union. Wrapping boxes are disjoint if they share no cell once they're wrapped.
 4. A box's listing has each of its points once, and is as long as its count.
 5. A region of zero density holds no points. With a background of zero, nor does any cell outside my regions.
 6. A point that I removed is in no answer, and no other point moves or changes its number.
@@ -29,6 +28,7 @@
 ## Other rules
 - A region may be empty or reach beyond the grid. Only its cells on the grid count.
 - A total of zero needs no room, so it's accepted even on an empty grid.
+- An index counts from 0, in a wrapping box as in any other.
 - A box wraps at the edges of the grid, and not those of my regions. On an empty grid it has no points.
 - A negative total, density or limit is the caller's mistake, which its type refuses. A negative number or index just finds nothing.
 - A small overlay is about 100,000 removals. More are allowed, and may be slow. `removed` stays a plain list.

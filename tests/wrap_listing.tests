@@ -87,7 +87,6 @@ fn expect_the_whole_corner(points: Scatter<2>) {
   expect numbers(points, corner, 660) == [664, 988, 989, 992, 997]
   expect points.nth_wrapping(corner, 14) is none and points.nth_wrapping(corner, -1) is none
 
-  // The ticket has point 656 at index 7, but its own listing has it at 8. See NOTES.md.
   expect points.nth_wrapping(corner, 7) == Point { number: 653, position: [96, 4] }
   expect points.nth_wrapping(corner, 8) == Point { number: 656, position: [99, 0] }
 }
