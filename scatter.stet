@@ -156,7 +156,7 @@ pub fn Scatter.has(self, number: Int) -> Bool {
 pub fn Scatter.position(self, number: Int) -> [Int; n]? {
   claim (result is not none) == @has(number)
   claim if result is some(position) { position == @position_of(number) }
-  claim never panics except ["deep recursion"]
+  claim never panics
   claim terminates
 
   if @has(number) { @root.locate(number) } else { none }
@@ -165,7 +165,7 @@ pub fn Scatter.position(self, number: Int) -> [Int; n]? {
 // Returns how many points are in a box, which may reach beyond the grid.
 pub fn Scatter.count(self, box: Bounds<n>) -> Int {
   claim result == @numbers_in(box).size
-  claim never panics except ["deep recursion"]
+  claim never panics
   claim terminates
 
   counting.count(Branch(@root, @removed), box)
@@ -192,7 +192,7 @@ pub fn Scatter.nth(self, box: Bounds<n>, index: Int) -> Point<n>? {
     point.number == @numbers_in(box)[index] and point.position == @position_of(point.number)
   }
 
-  claim never panics except ["deep recursion"]
+  claim never panics
   claim terminates
 
   if index >= 0 and indexing.find(Branch(@root, @removed), box, index) is :found(point) {
@@ -207,7 +207,7 @@ pub fn Scatter.nth(self, box: Bounds<n>, index: Int) -> Point<n>? {
 // grid.
 pub fn Scatter.count_wrapping(self, box: Bounds<n>) -> Int {
   claim result == @numbers_wrapping(box, 0).size
-  claim never panics except ["deep recursion"]
+  claim never panics
   claim terminates
 
   wrapped = wrap(box, @grid)
@@ -238,7 +238,7 @@ pub fn Scatter.nth_wrapping(self, box: Bounds<n>, index: Int) -> Point<n>? {
       and point.position == @position_of(point.number)
   }
 
-  claim never panics except ["deep recursion"]
+  claim never panics
   claim terminates
 
   wrapped = wrap(box, @grid)
@@ -253,7 +253,7 @@ pub fn Scatter.nth_wrapping(self, box: Bounds<n>, index: Int) -> Point<n>? {
 // Returns how many points are in a scan, which may reach beyond the grid.
 pub fn Scatter.count_within(self, scan: Scan<n>) -> Int {
   claim result == @numbers_within(scan, 0).size
-  claim never panics except ["deep recursion"]
+  claim never panics
   claim terminates
 
   counting.count(Branch(@root, @removed), scan)
@@ -279,7 +279,7 @@ pub fn Scatter.nth_within(self, scan: Scan<n>, index: Int) -> Point<n>? {
     point.number == @numbers_within(scan, 0)[index] and point.position == @position_of(point.number)
   }
 
-  claim never panics except ["deep recursion"]
+  claim never panics
   claim terminates
 
   if index >= 0 and indexing.find(Branch(@root, @removed), scan, index) is :found(point) {
@@ -311,7 +311,7 @@ pub fn Scatter.nearest(self, target: [Int; n], limit: Count = 1) -> List<Point<n
     }
   }
 
-  claim never panics except ["deep recursion"]
+  claim never panics
   claim terminates
 
   nearest.find(Branch(@root, @removed), target, limit)
@@ -336,7 +336,7 @@ pub fn Scatter.outward(self, target: [Int; n], after: Int? = none) -> Outward<n>
     )
   }
 
-  claim never panics except ["deep recursion"]
+  claim never panics
   claim terminates
 
   outward.start(Branch(@root, @removed), target, after)
