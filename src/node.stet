@@ -163,20 +163,21 @@ pub inline fn Node.coordinate(self, number: Int, axis: Int) -> Int {
 }
 
 // Returns the position of one of the node's points, by descending to its leaf.
-// allow(deep-input): Each cut halves a width, or the edges of regions, on one axis.
 pub fn Node.locate(self, number: Int) -> [Int; n] {
   require @first <= number < @end()
 
   claim result == @position_of(number)
   claim terminates
-  decreases @extent()
 
-  halves = @halves() else return @point(number).position
-  if number < halves.lower.end() {
-    halves.lower.locate(number)
-  } else {
-    halves.upper.locate(number)
+  var node = self
+  while node.halves() is some(halves) {
+    invariant node.first <= number < node.end() and node.position_of(number) == @position_of(number)
+    decreases node.extent()
+
+    node = if number < halves.lower.end() { halves.lower } else { halves.upper }
   }
+
+  node.point(number).position
 }
 
 // The claims are written in terms of these definitions, which are never compiled.
