@@ -195,11 +195,7 @@ pub fn Scatter.nth(self, box: Bounds<n>, index: Int) -> Point<n>? {
   claim never panics
   claim terminates
 
-  if index >= 0 and indexing.find(Branch(@root, @removed), box, index) is :found(point) {
-    point
-  } else {
-    none
-  }
+  if index >= 0 { indexing.find(Branch(@root, @removed), box, index) } else { none }
 }
 
 // Returns how many points are in a box that wraps: whatever part of it is beyond an edge of the
@@ -243,11 +239,7 @@ pub fn Scatter.nth_wrapping(self, box: Bounds<n>, index: Int) -> Point<n>? {
 
   wrapped = wrap(box, @grid)
   proof @selects_wrapping(box, wrapped, 0)
-  if index >= 0 and indexing.find(Branch(@root, @removed), wrapped, index) is :found(point) {
-    point
-  } else {
-    none
-  }
+  if index >= 0 { indexing.find(Branch(@root, @removed), wrapped, index) } else { none }
 }
 
 // Returns how many points are in a scan, which may reach beyond the grid.
@@ -282,11 +274,7 @@ pub fn Scatter.nth_within(self, scan: Scan<n>, index: Int) -> Point<n>? {
   claim never panics
   claim terminates
 
-  if index >= 0 and indexing.find(Branch(@root, @removed), scan, index) is :found(point) {
-    point
-  } else {
-    none
-  }
+  if index >= 0 { indexing.find(Branch(@root, @removed), scan, index) } else { none }
 }
 
 // Returns the `limit` points that are nearest to a position in a straight line, or all of them if

@@ -1,4 +1,4 @@
-// What counting, indexing and the search for the nearest points each carry down the tree.
+// What a search of the tree starts from.
 
 import ./node { Halves, Node }
 import ./removals

@@ -162,6 +162,23 @@ pub inline fn Node.coordinate(self, number: Int, axis: Int) -> Int {
   @dice.pick(number *% n +% axis, @bounds.low[axis], @bounds.high[axis])
 }
 
+// Assigns another node to this one, a field at a time. A plain assignment copies wide blocks, which
+// stalls the processor if the fields have only just been written, and slows a count by a quarter.
+pub inline fn Node.become(edit self, other: Node<n>) {
+  claim identical(self, other)
+
+  for axis in 0..n {
+    @bounds.low[axis] = other.bounds.low[axis]
+    @bounds.high[axis] = other.bounds.high[axis]
+  }
+
+  @first = other.first
+  @count = other.count
+  @dice = other.dice
+  @next_axis = other.next_axis
+  @stored = other.stored
+}
+
 // Returns the position of one of the node's points, by descending to its leaf.
 pub fn Node.locate(self, number: Int) -> [Int; n] {
   require @first <= number < @end()
