@@ -1,6 +1,6 @@
 // What a search of the tree starts from.
 
-import ./node { Halves, Node }
+import ./node { Node }
 import ./removals
 
 // A node, with the numbers that were removed from it and no others. As a `proved require` on each
@@ -12,14 +12,4 @@ pub fn Branch.new(node: Node<n>, removed: [Int]) -> Branch<n> {
   proved require removals.fit(removed, node.first, node.first + node.count)
 
   Branch { node, removed }
-}
-
-// Returns the branches of its node's halves, with the lower first.
-pub inline fn Branch.split(self, halves: Halves<n>) -> (Branch<n>, Branch<n>) {
-  require halves.lower.first == @node.first, halves.upper.first == halves.lower.end()
-  require halves.upper.end() == @node.end()
-
-  middle = removals.rank(@removed, halves.upper.first)
-  lower = Branch { node: halves.lower, removed: @removed[..middle] }
-  (lower, Branch { node: halves.upper, removed: @removed[middle..] })
 }

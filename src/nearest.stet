@@ -3,7 +3,7 @@
 
 import ./branch { Branch }
 import ./distance { Distance }
-import ./node { Node, Point }
+import ./node { Halves, Node, Point, nodes_in }
 import ./removals
 import ./selection
 
@@ -13,6 +13,11 @@ pub data Rank { distance: Distance, number: Int }
 pub Rank is Ordered
 
 data Candidate<n> { rank: Rank, position: [Int; n] }
+
+// A node that's still to be searched, with the numbers that were removed from it and no others.
+// None of its points is nearer to the target than `least`.
+type Part<n> { node: Node<n>, removed: [Int], least: Distance }
+  claim removals.fit(@removed, @node.first, @node.first + @node.count)
 
 // The heap has the best points so far, with the worst of them on top.
 type Search<n> { target: [Int; n], limit: Int, best: Heap<Candidate<n>> }
@@ -44,60 +49,186 @@ pub fn find<n>(branch: Branch<n>, target: [Int; n], limit: Int) -> List<Point<n>
 
   var search = Search { target, limit, best: Heap() }
   search.visit(branch)
+  prove every number in root.first..root.end() {
+    removed.has(number) or search.has_settled(rank_of(root, target, number))
+  } by {
+    prove removed.has(number) or candidate_of(root, target, number).is_from(root, removed, target)
+  }
+
   ranked = search.best.unordered().sorted_by(candidate => candidate.rank)
   prove every candidate in ranked { candidate.is_from(root, removed, target) }
 
   ranked.map(candidate => Point { number: candidate.rank.number, position: candidate.position })
 }
 
-// allow(deep-input): Each cut halves a width, or the edges of regions, on one axis.
-fn Search.visit(edit self, branch: Branch<n>) {
-  spec is_ready = (old self).is_valid() and every candidate in (old self).best.items() {
-    not (branch.node.first <= candidate.rank.number < branch.node.end())
+fn Search.visit(edit self, root: Branch<n>) {
+  spec is_ready = (old self).is_valid() and (old self).best.size == 0
+
+  claim if is_ready { @continues(old self) }
+  claim if is_ready {
+    every candidate in @best.items() { candidate.is_from(root.node, root.removed, @target) }
   }
 
+  claim if is_ready {
+    every candidate: Candidate<n> {
+      if candidate.is_from(root.node, root.removed, @target) { @has_settled(candidate.rank) }
+    }
+  }
+
+  least = least_distance(root.node, @target)
+  var passed: List<Part<n>> = [Part { node: root.node, removed: root.removed, least }]
+  loop {
+    invariant @target == old @target
+    invariant are_measured(passed, @target)
+    invariant if is_ready { @continues(old self) }
+    invariant if is_ready {
+      every candidate in @best.items() { candidate.is_from(root.node, root.removed, @target) }
+    }
+
+    invariant if is_ready {
+      every candidate: Candidate<n> {
+        @accounts_for(
+          candidate,
+          candidate.is_from(root.node, root.removed, @target),
+          times_in(passed, candidate, @target),
+        )
+      }
+    }
+
+    decreases nodes_among(passed)
+
+    part = passed.pop() else return
+    prove if is_ready {
+      every candidate: Candidate<n> {
+        @accounts_for(
+          candidate,
+          candidate.is_from(root.node, root.removed, @target),
+          times_in(passed, candidate, @target) + Int(part.has(candidate, @target)),
+        )
+      }
+    }
+
+    prove every best in @best.items() {
+      if is_ready { not is_kept(part.node, part.removed, best.rank.number) }
+    } by {
+      prove if is_kept(part.node, part.removed, best.rank.number) {
+        part.has(candidate_of(part.node, @target, best.rank.number), @target)
+      }
+    }
+
+    prove if is_ready { @is_ready_for(part) }
+    @descend(part, edit passed)
+  }
+}
+
+// Follows the nearer halves down to a leaf, and adds the halves that it passes to a list.
+fn Search.descend(edit self, take start: Part<n>, edit passed: List<Part<n>>) {
+  spec is_ready = (old self).is_ready_for(old start)
+
+  claim @target == old @target
   claim if is_ready { @continues(old self) }
   claim if is_ready {
     every candidate in @best.items() {
       (old self).best.items().has(candidate)
-        or candidate.is_from(branch.node, branch.removed, @target)
+        or ((old start).has(candidate, @target)
+          and times_in(passed, candidate, @target) == times_in(old passed, candidate, @target))
+    }
+  }
+
+  // Each of the part's points is either passed or settled, and no other point is passed.
+  claim if is_ready {
+    every candidate: Candidate<n> {
+      added = times_in(passed, candidate, @target) - times_in(old passed, candidate, @target)
+      added == Int((old start).has(candidate, @target))
+        or (added == 0 and @has_settled(candidate.rank))
+    }
+  }
+
+  claim if are_measured(old passed, @target) { are_measured(passed, @target) }
+  claim nodes_among(passed) < nodes_among(old passed) + nodes_in((old start).node)
+
+  var part = start
+  while @wants_any(part) {
+    invariant identical(self, old self)
+    invariant if are_measured(old passed, @target) { are_measured(passed, @target) }
+    invariant if is_ready { @is_ready_for(part) }
+    invariant every candidate: Candidate<n> {
+      times_in(passed, candidate, @target) + Int(part.has(candidate, @target))
+        == times_in(old passed, candidate, @target) + Int((old start).has(candidate, @target))
+    }
+
+    invariant every candidate: Candidate<n> {
+      times_in(passed, candidate, @target) >= times_in(old passed, candidate, @target)
+    }
+
+    invariant nodes_among(passed) + nodes_in(part.node)
+      <= nodes_among(old passed) + nodes_in((old start).node)
+    decreases nodes_in(part.node)
+
+    halves = part.node.halves() else return @offer_leaf(part)
+    (nearer, farther) = part.split(halves, @target)
+    passed.push(farther)
+    part = nearer
+  }
+}
+
+// Returns the parts for its node's halves, with the nearer first.
+inline fn Part.split(take self, take halves: Halves<n>, target: [Int; n]) -> (Part<n>, Part<n>) {
+  from self
+  require halves.lower.first == @node.first, halves.upper.first == halves.lower.end()
+  require halves.upper.end() == @node.end()
+
+  middle = removals.rank(@removed, halves.upper.first)
+  to_lower = least_distance(halves.lower, target)
+  to_upper = least_distance(halves.upper, target)
+  lower = Part { node: halves.lower, removed: @removed[..middle], least: to_lower }
+  upper = Part { node: halves.upper, removed: @removed[middle..], least: to_upper }
+  if to_upper < to_lower { (upper, lower) } else { (lower, upper) }
+}
+
+fn least_distance<n>(node: Node<n>, target: [Int; n]) -> Distance {
+  claim every number in node.first..node.end() { result <= rank_of(node, target, number).distance }
+
+  if node.count == 0 { Distance { high: 0, low: 0 } } else { distance.to_box(node.bounds, target) }
+}
+
+// None of a part's points ranks ahead of this.
+fn Part.earliest(self) -> Rank { Rank { distance: @least, number: @node.first } }
+
+// Whether a part could have a point that would be among the best so far.
+fn Search.wants_any(self, part: Part<n>) -> Bool {
+  claim if @is_ready_for(part) and not result {
+    every candidate: Candidate<n> {
+      if part.has(candidate, @target) { @has_settled(candidate.rank) }
+    }
+  }
+
+  if part.node.count == part.removed.size {
+    proof selection.all_removed(part.node, part.removed)
+    return false
+  }
+
+  @wants(part.earliest())
+}
+
+fn Search.offer_leaf(edit self, leaf: Part<n>) {
+  spec is_ready = (old self).is_ready_for(leaf) and leaf.node.halves() is none
+
+  claim @target == old @target
+  claim if is_ready { @continues(old self) }
+  claim if is_ready {
+    every candidate in @best.items() {
+      (old self).best.items().has(candidate) or leaf.has(candidate, @target)
     }
   }
 
   claim if is_ready {
-    every number in branch.node.first..branch.node.end() {
-      branch.removed.has(number) or @has_settled(rank_of(branch.node, @target, number))
+    every candidate: Candidate<n> {
+      if leaf.has(candidate, @target) { @has_settled(candidate.rank) }
     }
   }
 
-  claim terminates
-  decreases branch.node.extent()
-
-  Branch { node, removed } = branch
-  if node.count == removed.size {
-    proof selection.all_removed(node, removed)
-    return
-  }
-
-  least = distance.to_box(node.bounds, @target)
-
-  // None of the node's points ranks ahead of this distance and its first number.
-  prove every number in node.first..node.end() { least <= rank_of(node, @target, number).distance }
-  if not @wants(Rank { distance: least, number: node.first }) { return }
-
-  if node.halves() is some(halves) {
-    (lower, upper) = branch.split(halves)
-    if is_nearer(halves.upper, halves.lower, @target) {
-      @visit(upper)
-      @visit(lower)
-    } else {
-      @visit(lower)
-      @visit(upper)
-    }
-
-    return
-  }
-
+  Part { node, removed, least } = leaf
   var number = removals.next_kept(removed, node.first)
   while number < node.end() {
     invariant node.first <= number and not removed.has(number)
@@ -127,12 +258,6 @@ fn Search.visit(edit self, branch: Branch<n>) {
 
     number = removals.next_kept(removed, number + 1)
   }
-}
-
-fn is_nearer<n>(one: Node<n>, other: Node<n>, target: [Int; n]) -> Bool {
-  one.count > 0
-    and other.count > 0
-    and distance.to_box(one.bounds, target) < distance.to_box(other.bounds, target)
 }
 
 // Whether a point of this rank would be among the best so far.
@@ -193,6 +318,12 @@ spec fn rank_of<n>(node: Node<n>, target: [Int; n], number: Int) -> Rank {
   Rank { distance: distance.between(node.position_of(number), target), number }
 }
 
+spec fn candidate_of<n>(node: Node<n>, target: [Int; n], number: Int) -> Candidate<n> {
+  require node.first <= number < node.first + node.count
+
+  Candidate { rank: rank_of(node, target, number), position: node.position_of(number) }
+}
+
 spec fn Candidate.is_from(self, node: Node<n>, removed: [Int], target: [Int; n]) -> Bool {
   is_kept(node, removed, @rank.number)
     and @position == node.position_of(@rank.number)
@@ -225,4 +356,40 @@ spec fn Search.continues(self, earlier: Search<n>) -> Bool {
   @is_valid() and @target == earlier.target and @limit == earlier.limit and every rank: Rank {
     if earlier.has_settled(rank) { @has_settled(rank) }
   }
+}
+
+spec fn Part.has(self, candidate: Candidate<n>, target: [Int; n]) -> Bool {
+  candidate.is_from(@node, @removed, target)
+}
+
+// How many of the parts have this candidate.
+spec fn times_in<n>(parts: [Part<n>], candidate: Candidate<n>, target: [Int; n]) -> Int {
+  parts.count(part => part.has(candidate, target))
+}
+
+// Whether a part's distance is from this search's target, and none of its points has been offered.
+spec fn Search.is_ready_for(self, part: Part<n>) -> Bool {
+  @is_valid()
+    and part.least == least_distance(part.node, @target)
+    and every best in @best.items() { not is_kept(part.node, part.removed, best.rank.number) }
+}
+
+// Whether a point that's left is settled or is to come just once, and any other isn't to come.
+spec fn Search.accounts_for(self, candidate: Candidate<n>, is_left: Bool, to_come: Int) -> Bool {
+  if to_come == 0 {
+    not is_left or @has_settled(candidate.rank)
+  } else {
+    to_come == 1 and is_left and not @best.items().has(candidate)
+  }
+}
+
+// Whether each part's distance is from this target.
+spec fn are_measured<n>(parts: [Part<n>], target: [Int; n]) -> Bool {
+  every part in parts { part.least == least_distance(part.node, target) }
+}
+
+spec fn nodes_among<n>(parts: [Part<n>]) -> Int {
+  claim result >= 0
+
+  parts.sum(part => nodes_in(part.node))
 }

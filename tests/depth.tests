@@ -1,4 +1,4 @@
-// No proof covers running out of stack, so these query some very deep trees.
+// These define and query some very deep trees. No proof says that `new` has enough stack for them.
 
 import scatter { Bounds, Region, Scan, Scatter }
 import ./model
