@@ -2,6 +2,7 @@
 // measures the time in steps, so it's the same on every machine.
 
 import scatter { Bounds, Point, Region, Scatter }
+import sim
 import tasks
 
 const trillion = 1_000_000_000_000
@@ -61,4 +62,73 @@ test "the nearest are quick if the row is along another axis" {
 test "the nearest are quick with a background" {
   nearest = nearest_thousand(in_a_row(0, trillion, far, 1), [2 * trillion - 1, middle, middle])
   expect nearest[0].number == 593750066246 and nearest[999].number == 566964178000
+}
+
+// With so few places, galaxies are often in a row, or nested.
+type Place = Int where 0 <= it <= 3
+type SideBits = Int where 20 <= it <= 30
+type ApartBits = Int where 30 <= it <= 60
+type GapBits = Int where 0 <= it <= 30
+type DensityBits = Int where 0 <= it <= 60
+type Wanted = Int where 1 <= it <= 1000
+data Galaxy<n> { place: [Place; n], side_bits: [SideBits; n], density_bits: DensityBits }
+
+data Sky<n> { seed: Int, apart_bits: ApartBits, galaxies: [Galaxy<n>; 6], has_background: Bool }
+
+fn Sky.regions(self) -> List<Region<n>> {
+  @galaxies.map(galaxy => {
+    var bounds = Bounds { low: [0; n], high: [0; n] }
+    for axis in 0..n {
+      bounds.low[axis] = Int(galaxy.place[axis]) << @apart_bits
+      bounds.high[axis] = bounds.low[axis] + (1 << galaxy.side_bits[axis])
+    }
+
+    Region { bounds, density: 1 << galaxy.density_bits }
+  })
+}
+
+// Returns a query's answer, or none if it runs out of time.
+fn if_within<T: Owned + Copy>(limit: Duration, query: fn() -> T) -> T? {
+  within(limit, query) catch tasks.StopReport { reason: :cpu, .. } { return none }
+}
+
+// Finds about how long going outward takes, and allows `nearest` twice that. There's nothing to
+// keep up with where going outward is slow, as it is far from every point.
+fn expect_to_keep_up<n>(points: Scatter<n>, target: [Int; n], count: Wanted) {
+  for limit in [250us, 500us, 1ms, 2ms, 4ms, 8ms, 16ms] {
+    found = if_within(limit, () => first_outward(points, target, count)) else continue
+    expect within(limit * 2, () => points.nearest(target, count)) == found
+    return
+  }
+}
+
+// Approaches each galaxy from both sides.
+fn approach<n>(sky: Sky<n>, gap_bits: GapBits, count: Wanted) {
+  sim.allow_panics(1000)  // Running out of time counts as one.
+  grid = Bounds { low: [0; n], high: [4 << sky.apart_bits; n] }
+  regions = sky.regions()
+  points = Scatter.new(sky.seed, grid, trillion, regions, Int(sky.has_background))
+  gap = 1 << gap_bits
+  for index, region in regions {
+    Bounds { low, high } = region.bounds
+    axis = index % n
+    var target = [0; n]
+    for other in 0..n { target[other] = low[other] + (high[other] - low[other]) / 2 }
+    for outside in [low[axis] - gap, high[axis] - 1 + gap] {
+      target[axis] = outside
+      expect_to_keep_up(points, target, count)
+    }
+  }
+}
+
+test "the nearest keep up with going outward on a plane" (
+  sky: Sky<2>,
+  gap: GapBits,
+  count: Wanted,
+) {
+  approach(sky, gap, count)
+}
+
+test "the nearest keep up with going outward in space" (sky: Sky<3>, gap: GapBits, count: Wanted) {
+  approach(sky, gap, count)
 }
