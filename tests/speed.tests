@@ -168,3 +168,13 @@ test "resuming doesn't go through the points that it has passed" {
   [in_corner] = square.nearest([1 << 60, 1 << 60]) else panic("there are points")
   expect quickly(() => square.outward([0, 0], in_corner.number).count()) < 10
 }
+
+test "the nearest take little memory from far away, where going outward takes 250 MB" {
+  set_time_limit(120s)
+  points = Scatter.new(42, Bounds { low: [-1_000_000_000; 3], high: [1_000_000_000; 3] }, trillion)
+  nearest = tasks.isolated(
+    limits: tasks.Limits { memory: 2 << 20 },
+    () => points.nearest([1_000_000_000_000_000, 5, 5], 1000),
+  )
+  expect nearest[0].number == 946429393754 and nearest[999].number == 839098434161
+}
