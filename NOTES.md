@@ -24,6 +24,8 @@ None.
 18. A box that lies wholly on the grid gives the same answers with wrapping as without.
 19. Moving a wrapping box by the grid's width along any axis changes none of its answers.
 20. A wrapping box takes about as long as asking about its pieces myself.
+21. Regions that are far away don't slow down finding the points beside me. Asking for the nearest takes about as long as going outward for them, or less, however my regions lie.
+22. Asking for the nearest takes little memory beyond its answer, however far away the points are.
 
 ## Other rules
 - A region may be empty or reach beyond the grid. Only its cells on the grid count.

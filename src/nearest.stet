@@ -1,5 +1,9 @@
-// Finds the points nearest to a position. It searches the nearer half of each node first, and skips
-// any node that's too far away to improve on what it has.
+// Finds the points nearest to a position. It skips any node that's too far away to improve on what
+// it has, so the sooner it meets the nearest points, the less it searches.
+//
+// Searching the nearer half of each node first isn't enough, since a box can be close while all of
+// its points are far. Always opening the nearest node, as going outward does, can keep millions
+// waiting. So large nodes wait their turn, and small ones are searched as soon as they're met.
 
 import ./branch { Branch }
 import ./distance { Distance }
@@ -77,9 +81,10 @@ fn Search.visit(edit self, root: Branch<n>) {
 
   least = least_distance(root.node, @target)
   var passed: List<Part<n>> = [Part { node: root.node, removed: root.removed, least }]
+  var waiting = Heap<Part<n>>()
   loop {
     invariant @target == old @target
-    invariant are_measured(passed, @target)
+    invariant are_measured(passed, @target) and are_measured(waiting.items(), @target)
     invariant if is_ready { @continues(old self) }
     invariant if is_ready {
       every candidate in @best.items() { candidate.is_from(root.node, root.removed, @target) }
@@ -90,20 +95,25 @@ fn Search.visit(edit self, root: Branch<n>) {
         @accounts_for(
           candidate,
           candidate.is_from(root.node, root.removed, @target),
-          times_in(passed, candidate, @target),
+          times_in(passed, candidate, @target) + times_in(waiting.items(), candidate, @target),
         )
       }
     }
 
-    decreases nodes_among(passed)
+    decreases (nodes_among(passed) + nodes_among(waiting.items()), passed.size)
 
-    part = passed.pop() else return
+    spec to_search = nodes_among(passed) + nodes_among(waiting.items())
+    has_waited = passed.is_empty()
+    part = passed.pop() else waiting.pop(is_sooner) else return
+    prove nodes_among(passed) + nodes_among(waiting.items()) + nodes_in(part.node) == to_search
     prove if is_ready {
       every candidate: Candidate<n> {
         @accounts_for(
           candidate,
           candidate.is_from(root.node, root.removed, @target),
-          times_in(passed, candidate, @target) + Int(part.has(candidate, @target)),
+          times_in(passed, candidate, @target)
+            + times_in(waiting.items(), candidate, @target)
+            + Int(part.has(candidate, @target)),
         )
       }
     }
@@ -117,11 +127,23 @@ fn Search.visit(edit self, root: Branch<n>) {
     }
 
     prove if is_ready { @is_ready_for(part) }
-    @descend(part, edit passed)
+    if not @wants_any(part) { continue }
+    if has_waited or part.node.count <= most_at_once(waiting.size) {
+      @descend(part, edit passed)
+    } else {
+      waiting.push(part, is_sooner)
+    }
   }
 }
 
-// Follows the nearer halves down to a leaf, and adds the halves that it passes to a list.
+// Returns how many points a node may have and still be searched at once. It doubles for every 64
+// nodes that are waiting, so there are never more than a few thousand of those.
+fn most_at_once(waiting: Size) -> Int {
+  128.checked_mul(1 << min(waiting / 64, 62)) else Int.max_value()
+}
+
+// Follows the nearer halves down to a leaf, and adds the halves that it passes to a list. It stops
+// early if they get any farther away, since another node may then be nearer.
 fn Search.descend(edit self, take start: Part<n>, edit passed: List<Part<n>>) {
   spec is_ready = (old self).is_ready_for(old start)
 
@@ -166,8 +188,10 @@ fn Search.descend(edit self, take start: Part<n>, edit passed: List<Part<n>>) {
     decreases nodes_in(part.node)
 
     halves = part.node.halves() else return @offer_leaf(part)
+    least = part.least
     (nearer, farther) = part.split(halves, @target)
     passed.push(farther)
+    if least < nearer.least { return passed.push(nearer) }
     part = nearer
   }
 }
@@ -194,6 +218,8 @@ fn least_distance<n>(node: Node<n>, target: [Int; n]) -> Distance {
 
 // None of a part's points ranks ahead of this.
 fn Part.earliest(self) -> Rank { Rank { distance: @least, number: @node.first } }
+
+fn is_sooner<n>(one: Part<n>, other: Part<n>) -> Bool { one.earliest() < other.earliest() }
 
 // Whether a part could have a point that would be among the best so far.
 fn Search.wants_any(self, part: Part<n>) -> Bool {
