@@ -178,3 +178,12 @@ test "the nearest take little memory from far away, where going outward takes 25
   )
   expect nearest[0].number == 946429393754 and nearest[999].number == 839098434161
 }
+
+test "the nearest take little memory on many axes, where a great many nodes are about as near" {
+  points = Scatter.new(42, Bounds { low: [0; 14], high: [1_000_000_000; 14] }, trillion)
+  nearest = tasks.isolated(
+    limits: tasks.Limits { memory: 1 << 20 },
+    () => points.nearest([512_345_678; 14], 3),
+  )
+  expect nearest[2].number == 272504649478
+}
