@@ -77,7 +77,21 @@ These are the calls on a `Bounds`. Each takes any box and any coordinates. Axes 
 
 **Densities** are whole numbers, and only their ratios matter. Cells outside every region have the `background` density, which is 1 unless you pass another. Where regions overlap, the last one wins, except that a zero always wins. So to have points only inside your regions, pass `background: 0`, and not a zero region that covers the grid.
 
-**To remove the points in a box,** loop over `points(box).list()`, since a scatter can't change while a listing of it is in use. The same goes for a scan or a wrapping box. To remove a point as you go outward, leave the loop, remove it, and resume after its number.
+**To remove the points in a box,** loop over `points(box).list()`, since a scatter can't change while a listing of it is in use. The same goes for a scan or a wrapping box.
+
+**To remove points as you go outward,** collect their numbers in one pass, and remove them afterwards.
+
+```stet
+var mined = List<Int>()
+for star in stars.outward([7, 7]) {
+  mined.push(star.number)
+  if mined.size == 100_000 { break }
+}
+
+for number in mined { _ = stars.remove(number) }
+```
+
+Among a trillion points in space, that takes 0.5 s. Leaving the loop to remove each point, and resuming after its number, gives the same result but takes four or five minutes. Each resume searches the whole edge of the circle that you've reached.
 
 **To save a scatter,** keep the arguments of `new` and the list `removed`. To load it, call `new` and `remove` each of those numbers, in the list's own order. A million take 0.07 s that way, and about 70 s in scattered order. Changing any argument, even the total or one region, may move every point.
 

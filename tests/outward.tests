@@ -1,4 +1,4 @@
-import scatter { Bounds, Outward, Scatter }
+import scatter { Bounds, Outward, Point, Scatter }
 import ./model { Coordinate, World }
 
 fn goes_like_the_model<n>(points: Scatter<n>, target: [Int; n]) -> Bool {
@@ -112,4 +112,15 @@ test "resuming after a point that has been removed, and again once it's restored
   expect points.restore(222) and points.restore(393)
   expect first_few(points.outward([50, 50], 222), 3) == [232, 393, 746]
   expect points.outward([50, 50]).list() == thousand().outward([50, 50]).list()
+}
+
+test "mining as README.md recommends, by going outward once and then removing" {
+  set_time_limit(120s)
+  grid = Bounds { low: [-1_000_000_000; 3], high: [1_000_000_000; 3] }
+  var stars = Scatter.new(42, grid, 1_000_000_000_000)
+  mined = first_few(stars.outward([7, 7, 7]), 100_000)
+  for number in mined { _ = stars.remove(number) }
+  expect mined.last() == 875000077200 and stars.remaining() == 999_999_900_000
+  expect stars.nearest([7, 7, 7])
+    == [Point { number: 553571377939, position: [32_096, -5_758_217, -137_078] }]
 }
