@@ -135,6 +135,16 @@ These times are from the same benchmark on a machine that's about half as fast, 
 - `outward` keeps that edge in memory, unlike the other queries. In space, that's 30 MB after 50 million points, 200 MB after a billion, and 4 GB after 100 billion, where resuming takes 52 s.
 - Where `nearest` is slow, `outward` takes two or three times as long, and also up to 300 MB for each second. On 16 axes, its first three points took 2 s and 650 MB. On 20, where `nearest` took 84 s, it used up 24 GB.
 
+**A target that's far from every point is slow,** since a great many points are then almost equally near. It's the distance from the points that matters, and not whether the target is on the grid, so it's just as slow from inside a huge grid whose points are all that far away. These times are for the first 1,000 of a trillion points, which fill the cube from -10^9 to 10^9.
+
+| From | `nearest` | `outward` |
+|-|-:|-:|
+| `[10^12, 5, 5]` | 0.01 s | 0.04 s and 9 MB |
+| `[10^15, 5, 5]` | 0.5 s | 2 s and 250 MB |
+| `[10^18, 5, 5]` | 5 to 9 s | 23 to 31 s and 3.1 GB |
+
+So ask for `nearest` from far away, where it needs no more than 13 MB.
+
 A wrapping box takes about as long as asking about its pieces yourself. These times are from one run of the benchmark, for a box across the grid's corner, with the time for its 2, 4 or 8 pieces in brackets.
 
 | | On a line | On a plane | In space |
