@@ -13,7 +13,7 @@ None.
 7. No point is nearer than the ones that I'm told are nearest.
 8. On a line, the numbers are in order of position.
 9. I'm only told that there's no room if I asked for points and no cell may hold one.
-10. Every call ends, and none panics, unless I pass a negative total, density or limit, or an axis that the box doesn't have. The other exceptions are that `new` can run out of stack on thousands of axes, or on hundreds with many regions, and that memory can run out.
+10. Every call ends, and none panics, unless I pass a negative total, density or limit, or an axis that the box doesn't have. The other exceptions are that memory can run out, and that `new` can run out of stack on about a thousand axes, or on hundreds with many regions. No query runs out of stack on a scatter that I could define.
 11. A query doesn't go one by one through a run of points that I removed.
 12. No box and no coordinate makes a call on a box panic.
 13. The two parts of a cut share no cell, and together have exactly the cells of the box.

@@ -111,6 +111,7 @@ Each box's points are divided between its halves by a binomial draw, which depen
 - A thin box is all edge, so it's slow to count or list even if it's empty. A slab across the whole of space takes 3 s.
 - A listing searches its box's edges again each time that it starts. Taking the first point of a small box's listing and removing it, 100,000 times, takes 10 s on a plane and 39 s in space. So pass the next number as `first`, which takes 0.4 s.
 - `nearest` is fastest if the grid and the regions are roughly square. In space, it takes 25 µs on a grid that's a thousand times wider than it's deep, and 5 s on one that's a trillion times longer than it's wide.
+- Regions that are far away don't slow `nearest` down. From just outside one of four galaxies that are 10^18 apart, the nearest 1,000 take 0.2 ms, and going outward for them takes 0.5 ms.
 - `nearest` also has to look all around any hole that removals have left. Taking and removing the nearest 100,000 one at a time takes 6 s on a plane and 40 s in space. Asking for them all at once takes 0.05 s.
 - A removal takes 8 bytes, and time in proportion to the others. That's about 2 µs among 100,000, but a million in random order take over a minute in all.
 - `new` stores the pieces that the regions' edges cut the grid into. Ten thousand small regions take 0.1 s to set up, but regions that cross or nest make many more pieces, and can use up the memory. A thousand roads each way on a plane take 4 s and 1.3 GB, and fifteen nested regions on 12 axes take 15 s and 5 GB.
@@ -133,7 +134,7 @@ These times are from the same benchmark on a machine that's about half as fast, 
 - A scan costs its edges, as a box does, and a ring has two. So a thin shell is as slow as its ball. Counting a scan of half a trillion takes 0.5 s on a plane and 54 s in space.
 - Resuming looks along the edge of the circle that you've reached each time, so keep the iterator while you can.
 - `outward` keeps that edge in memory, unlike the other queries. In space, that's 30 MB after 50 million points, 200 MB after a billion, and 4 GB after 100 billion, where resuming takes 52 s.
-- Where `nearest` is slow, `outward` takes two or three times as long, and also up to 300 MB for each second. On 16 axes, its first three points took 2 s and 650 MB. On 20, where `nearest` took 84 s, it used up 24 GB.
+- Where `nearest` is slow, `outward` takes about three or four times as long, and also up to 300 MB for each second. On 16 axes, its first three points took 2 s and 650 MB. On 20, where `nearest` took 84 s, it used up 24 GB.
 
 **A target that's far from every point is slow,** since a great many points are then almost equally near. It's the distance from the points that matters, and not whether the target is on the grid, so it's just as slow from inside a huge grid whose points are all that far away. These times are for the first 1,000 of a trillion points, which fill the cube from -10^9 to 10^9.
 
@@ -180,14 +181,14 @@ These are proved for grids with one, two and three axes. Where it says (proved.s
 
 **Ending without a panic**
 - Every call under "Calls" ends. So does each step of a listing or an outward search, and each of those runs out of points in the end.
-- None of them panics, except as the next list says. No box and no coordinate makes a call on a box panic (proved.stet).
+- None of them panics, except as the next list says. No query recurses, so none runs out of stack because the scatter's tree is deep. No box and no coordinate makes a call on a box panic (proved.stet).
 
 Answers can't depend on the order of queries, since a query only reads the scatter, and the package has no cache and does no input or output.
 
 **Where the proofs stop**
 - They say which cells a point may be in, and not which of those it gets. That the points are random, and stay put in later versions, is only tested.
 - Nothing is proved about how much time or memory a call takes, so a call can still be very slow, or run out of memory. "Speed" has examples.
-- No proof rules out running out of stack, in `new`, `position`, `nearest`, any of the `count` and `nth` calls, or starting `outward` with `after`. Tests try 20,000 nested regions on a line, and a region on 50 axes. `new` does run out with one region on 2,000 axes, four nested ones on 1,000, or a thousand on 500.
+- No proof rules out running out of stack in `new`. Tests try 20,000 nested regions on a line, and a region on 1,000 axes. It does run out with one region on 1,100 axes, or about 750 in a development build, and with four nested ones on 1,000, or a thousand on 500.
 - `new` works out chances by dividing big integers, and Stet's `big` package makes no claim about that division. So each result's range is checked at run time, and `new` would panic if it were wrong.
 - A negative total, density or limit is the caller's mistake, as is an axis that the box doesn't have. Each panics if the compiler doesn't catch it.
 - The proofs assume the claims of Stet's standard library and of `big`. They take `Bounds.has` as the meaning of being in a box, and that call itself is only tested.
@@ -196,6 +197,7 @@ Answers can't depend on the order of queries, since a query only reads the scatt
 - That the points are random and follow the densities, including that the last of several overlapping regions wins. The draws are compared with the exact distribution, up to the largest total. Chances are worked out in 64-bit floats.
 - That a seed keeps giving the same points. tests/placement.tests pins points from thousands of scatters on 1, 2, 3 and 5 axes, and the tests in src/ pin the draws on both sides of each change of method. An edit that moves only very rare points could still get past them.
 - That `is_empty`, `has`, `overlaps` and `covers` give the right answers. They're compared with the cells of every pair of small boxes on a plane, except for whether a box covers an empty one.
+- That `nearest` keeps up with going outward, among galaxies of many shapes and with or without a background, and that it needs little memory from far away or on many axes.
 - That a query jumps over a run of removed numbers, and doesn't go through them.
 - That a wrapping box doesn't go through a crowded cell, and has no edge to search if it goes all the way round. How its time compares with that of its pieces is only measured, by the benchmark.
 - That a scan doesn't cost its contents or its hole, that going outward starts and resumes at once in a crowded cell, and that resuming doesn't go through the points that it has passed.

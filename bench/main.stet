@@ -4,6 +4,7 @@ import math { pi }
 import random
 import scatter { Bounds, Region, Scan, Scatter }
 
+const billion = 1_000_000_000
 const trillion = 1_000_000_000_000
 const side = 1_000_000_000_000_000
 
@@ -145,6 +146,20 @@ fn time_regions(name: Str, regions: [Region<3>]) {
   })
 }
 
+// Four galaxies are in a row and far apart, and the target is one cell outside the third.
+fn time_beside_a_galaxy() {
+  apart = 1000 * side
+  galaxies = List.filled_by(4, index => {
+    low = [index * apart, 0, 0]
+    Region { bounds: Bounds { low, high: [low[0] + billion, billion, billion] }, density: 1 }
+  })
+
+  stars = Scatter.new(42, cube<3>(0, 4 * apart), trillion, galaxies, background: 0)
+  target = [2 * apart - 1, billion / 2, billion / 2]
+  time("nearest 1000", 100, _ => stars.nearest(target, 1000)[999].number)
+  time("outward 1000", 100, _ => stars.outward(target).get(999)?.number else 0)
+}
+
 fn main() {
   Console.print("On a line")
   time_queries(Scatter.new(1, cube<1>(0, side), trillion))
@@ -152,6 +167,9 @@ fn main() {
   time_queries(Scatter.new(1, cube<2>(0, side), trillion))
   Console.print("In space")
   time_queries(Scatter.new(1, cube<3>(0, side), trillion))
+
+  Console.print("Beside a galaxy")
+  time_beside_a_galaxy()
 
   Console.print("Defining a scatter in space")
   time_regions("10,000 small regions", random_regions(10_000, side / 100))
