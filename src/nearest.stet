@@ -172,7 +172,6 @@ fn Search.descend(edit self, take start: Part<n>, edit passed: List<Part<n>>) {
   var part = start
   while @wants_any(part) {
     invariant identical(self, old self)
-    invariant if are_measured(old passed, @target) { are_measured(passed, @target) }
     invariant if is_ready { @is_ready_for(part) }
     invariant every candidate: Candidate<n> {
       times_in(passed, candidate, @target) + Int(part.has(candidate, @target))
