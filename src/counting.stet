@@ -12,6 +12,7 @@ pub type Part<n> { pub readonly node: Node<n>, pub readonly removed: [Int] }
 
 pub fn count<n>(root: Branch<n>, shape: any Shape<n>) -> Int {
   claim result == selected(root.node, root.removed, shape).size
+  claim terminates
 
   count_up_to(root, shape, Int.max_value()).0
 }

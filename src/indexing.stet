@@ -16,6 +16,8 @@ pub fn find<n>(root: Branch<n>, shape: any Shape<n>, index: Int) -> Point<n>? {
     point.number == numbers[index] and point.position == root.node.position_of(point.number)
   }
 
+  claim terminates
+
   (before, leaf) = counting.count_up_to(root, shape, index)
   Part { node, removed } = try leaf
   in_leaf = index - before

@@ -79,6 +79,8 @@ fn Search.visit(edit self, root: Branch<n>) {
     }
   }
 
+  claim terminates
+
   least = least_distance(root.node, @target)
   var passed: List<Part<n>> = [Part { node: root.node, removed: root.removed, least }]
   var waiting = Heap<Part<n>>()
