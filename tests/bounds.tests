@@ -1,11 +1,12 @@
-import scatter { Bounds, Scatter }
+import scatter { Bounds }
+import ./helpers { thousand }
 import ./model { is_inside }
 
 const inside_out = Bounds { low: [9, 0], high: [3, 10] }
 const sector = Bounds { low: [0, 0], high: [10, 10] }
 
 fn counts_of(parts: (Bounds<2>, Bounds<2>)) -> (Int, Int) {
-  points = Scatter.new(1, Bounds { low: [0, 0], high: [100, 100] }, 1000)
+  points = thousand()
   (points.count(parts.0), points.count(parts.1))
 }
 

@@ -1,4 +1,5 @@
 import scatter { Bounds, Scatter }
+import ./helpers { trillion }
 import ./model { Corners, World }
 import ./statistics { is_even, is_good_fit }
 
@@ -34,8 +35,7 @@ test "a box that's flat or inside out is empty" {
 }
 
 test "the tiles of a box add up to its count, among a trillion points" {
-  points =
-    Scatter.new(3, Bounds { low: [0, 0], high: [1_000_000_007, 999_999_937] }, 1_000_000_000_000)
+  points = Scatter.new(3, Bounds { low: [0, 0], high: [1_000_000_007, 999_999_937] }, trillion)
   var tiles = List<Int>()
   for x in 5_000_000..5_600_000 by 100_000 {
     for y in 70_000..670_000 by 100_000 {
@@ -49,9 +49,9 @@ test "the tiles of a box add up to its count, among a trillion points" {
 }
 
 test "a trillion points in a few cells are counted without visiting them" {
-  points = Scatter.new(4, Bounds { low: [0], high: [7] }, 1_000_000_000_000)
+  points = Scatter.new(4, Bounds { low: [0], high: [7] }, trillion)
   cells = List.filled_by(7, x => points.count(Bounds { low: [x], high: [x + 1] }))
-  expect cells.sum() == 1_000_000_000_000 and is_even(cells)
+  expect cells.sum() == trillion and is_even(cells)
 }
 
 // Points that clumped together, or kept apart, would have the right mean and the wrong spread.

@@ -1,11 +1,10 @@
-// Asks for the nearest points among galaxies that are far apart, and limits what that costs. A test
-// measures the time in steps, so it's the same on every machine.
+// Asks for the nearest points among galaxies that are far apart, and limits what that costs.
 
 import scatter { Bounds, Point, Region, Scatter }
 import sim
 import tasks
+import ./helpers { first_outward, quickly, trillion }
 
-const trillion = 1_000_000_000_000
 const far = 1_000_000_000_000_000_000
 const side = 1_000_000_000
 const middle = side / 2
@@ -22,24 +21,10 @@ fn in_a_row(axis: Int, apart: Int, density: Int, background: Int) -> Scatter<3> 
   Scatter.new(42, Bounds { low: [0; 3], high: [4 * apart; 3] }, trillion, galaxies, background)
 }
 
-fn within<T: Owned + Copy>(limit: Duration, query: fn() -> T) -> T {
-  tasks.isolated(limits: tasks.Limits { cpu: :total(limit) }, () => query())
-}
-
-fn first_outward<n>(points: Scatter<n>, target: [Int; n], count: Size) -> List<Point<n>> {
-  var found = List<Point<n>>()
-  for point in points.outward(target) {
-    found.push(point)
-    if found.size == count { break }
-  }
-
-  found
-}
-
 // Returns the nearest thousand, which have to take about as long as going outward for them.
 fn nearest_thousand(points: Scatter<3>, target: [Int; 3]) -> List<Point<3>> {
-  nearest = within(8ms, () => points.nearest(target, 1000))
-  expect nearest == within(8ms, () => first_outward(points, target, 1000))
+  nearest = quickly(() => points.nearest(target, 1000), limit: 8ms)
+  expect nearest == quickly(() => first_outward(points, target, 1000), limit: 8ms)
   nearest
 }
 
@@ -89,7 +74,7 @@ fn Sky.regions(self) -> List<Region<n>> {
 
 // Returns a query's answer, or none if it runs out of time.
 fn if_within<T: Owned + Copy>(limit: Duration, query: fn() -> T) -> T? {
-  within(limit, query) catch tasks.StopReport { reason: :cpu, .. } { return none }
+  quickly(query, limit) catch tasks.StopReport { reason: :cpu, .. } { return none }
 }
 
 // Finds about how long going outward takes, and allows `nearest` twice that. There's nothing to
@@ -97,7 +82,7 @@ fn if_within<T: Owned + Copy>(limit: Duration, query: fn() -> T) -> T? {
 fn expect_to_keep_up<n>(points: Scatter<n>, target: [Int; n], count: Wanted) {
   for limit in [250us, 500us, 1ms, 2ms, 4ms, 8ms, 16ms] {
     found = if_within(limit, () => first_outward(points, target, count)) else continue
-    expect within(limit * 2, () => points.nearest(target, count)) == found
+    expect quickly(() => points.nearest(target, count), limit: limit * 2) == found
     return
   }
 }

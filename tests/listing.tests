@@ -1,4 +1,5 @@
 import scatter { Bounds, Scatter }
+import ./helpers { trillion }
 import ./model { Corners, Total, World }
 
 fn lists_like_the_model<n>(world: World<n>, corners: Corners<n>, first: Int) -> Bool {
@@ -23,7 +24,7 @@ test "a listing in space is the model's" (world: World<3>, box: Corners<3>, firs
 }
 
 test "a listing among a trillion points matches its count, and their positions" (seed: Int) {
-  points = Scatter.new(seed, Bounds { low: [0; 3], high: [999_999_937; 3] }, 1_000_000_000_000)
+  points = Scatter.new(seed, Bounds { low: [0; 3], high: [999_999_937; 3] }, trillion)
   box = Bounds { low: [499_800_000; 3], high: [500_200_000; 3] }
   listed = points.points(box).list()
   expect listed.size == points.count(box) and listed.size > 0

@@ -1,4 +1,5 @@
 import scatter { Bounds, Scatter }
+import ./helpers { trillion }
 import ./model { Coordinate, World }
 
 fn finds_like_the_model<n>(points: Scatter<n>, target: [Int; n]) -> Bool {
@@ -26,7 +27,7 @@ test "distances across the largest grid don't overflow" (seed: Int, target: [Int
 }
 
 test "among a trillion points, each is nearest to itself until it's removed" {
-  var points = Scatter.new(9, Bounds { low: [0; 3], high: [1 << 50; 3] }, 1_000_000_000_000)
+  var points = Scatter.new(9, Bounds { low: [0; 3], high: [1 << 50; 3] }, trillion)
   position = try points.position(777_777_777_777)
   found = points.nearest(position, 2)
   expect found[0].number == 777_777_777_777

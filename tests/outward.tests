@@ -1,4 +1,5 @@
-import scatter { Bounds, Outward, Point, Scatter }
+import scatter { Bounds, Point, Scatter }
+import ./helpers { first_outward, galaxy, numbers_of, thousand, trillion }
 import ./model { Coordinate, World }
 
 fn goes_like_the_model<n>(points: Scatter<n>, target: [Int; n]) -> Bool {
@@ -28,11 +29,7 @@ fn resumes_like_the_model<n>(world: World<n>, target: [Int; n]) -> Bool {
   var rest = model.by_distance(points, target)
   for point in model.by_distance(World { ..world, removed: [] }.scatter(), target) {
     if rest.first() == point { rest.remove(0) }
-    if first_few(points.outward(target, point.number), 3)
-        != rest.first_items(3).map(next => next.number) {
-      return false
-    }
-
+    if first_outward(points, target, 3, after: point.number) != rest.first_items(3) { return false }
     if point.number % 50 == 0 and points.outward(target, point.number).list() != rest {
       return false
     }
@@ -58,10 +55,10 @@ test "resuming in space is the model's, from anywhere" (world: World<3>, target:
 test "crowded cells that tie are resumed in order of number, up to the largest" {
   points = Scatter.new(10, Bounds { low: [0, 0], high: [2, 2] }, Int.max_value())
   second_cell = try points.nth(Bounds { low: [1, 0], high: [2, 1] }, 0)
-  expect first_few(points.outward([-5, -5], second_cell.number - 1), 1) == [second_cell.number]
+  expect first_outward(points, [-5, -5], 1, after: second_cell.number - 1) == [second_cell]
   expect points.outward([-5, -5], Int.max_value() - 3).map(point => point.number)
     == [Int.max_value() - 2, Int.max_value() - 1]
-  expect first_few(points.outward([5, 5], Int.max_value() - 1), 1)
+  expect numbers_of(first_outward(points, [5, 5], 1, after: Int.max_value() - 1))
     == [points.count(model.box_of([0, 0]))]
 }
 
@@ -70,55 +67,38 @@ test "an empty grid has nothing to go through" {
   expect points.outward([0, 0]).get(0) is none
 }
 
-// Returns the numbers of the next few points.
-fn first_few<n>(take outward: Outward<n>, count: Size) -> List<Int> {
-  var numbers = List<Int>()
-  for point in take outward {
-    numbers.push(point.number)
-    if numbers.size == count { break }
-  }
-
-  numbers
-}
-
 test "among a trillion points, the first are those that are nearest" (seed: Int) {
-  points = Scatter.new(seed, Bounds { low: [0; 3], high: [20_000; 3] }, 1_000_000_000_000)
-  expect first_few(points.outward([777; 3]), 300)
-    == points.nearest([777; 3], 300).map(point => point.number)
-}
-
-fn thousand() -> Scatter<2> {
-  Scatter.new(1, Bounds { low: [0, 0], high: [100, 100] }, 1000)
+  points = Scatter.new(seed, Bounds { low: [0; 3], high: [20_000; 3] }, trillion)
+  expect first_outward(points, [777; 3], 300) == points.nearest([777; 3], 300)
 }
 
 test "going outward through a thousand points" {
   points = thousand()
-  expect first_few(points.outward([50, 50]), 11)
+  expect numbers_of(first_outward(points, [50, 50], 11))
     == [402, 744, 231, 222, 232, 393, 746, 397, 584, 230, 398]
   expect points.outward([50, 50]).count() == 1000
 }
 
 test "resuming among a thousand points" {
   points = thousand()
-  expect first_few(points.outward([50, 50], 222), 3) == [232, 393, 746]
+  expect numbers_of(first_outward(points, [50, 50], 3, after: 222)) == [232, 393, 746]
   expect points.outward([50, 50], each(-1, 1000)).get(0) is none
 }
 
 test "resuming after a point that has been removed, and again once it's restored" {
   var points = thousand()
   expect points.remove(222) and points.remove(393)
-  expect first_few(points.outward([50, 50], 222), 3) == [232, 746, 397]
+  expect numbers_of(first_outward(points, [50, 50], 3, after: 222)) == [232, 746, 397]
 
   expect points.restore(222) and points.restore(393)
-  expect first_few(points.outward([50, 50], 222), 3) == [232, 393, 746]
+  expect numbers_of(first_outward(points, [50, 50], 3, after: 222)) == [232, 393, 746]
   expect points.outward([50, 50]).list() == thousand().outward([50, 50]).list()
 }
 
 test "mining as README.md recommends, by going outward once and then removing" {
   set_time_limit(120s)
-  grid = Bounds { low: [-1_000_000_000; 3], high: [1_000_000_000; 3] }
-  var stars = Scatter.new(42, grid, 1_000_000_000_000)
-  mined = first_few(stars.outward([7, 7, 7]), 100_000)
+  var stars = galaxy<3>()
+  mined = numbers_of(first_outward(stars, [7, 7, 7], 100_000))
   for number in mined { _ = stars.remove(number) }
   expect mined.last() == 875000077200 and stars.remaining() == 999_999_900_000
   expect stars.nearest([7, 7, 7])

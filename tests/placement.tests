@@ -5,6 +5,7 @@
 
 import random { Rng }
 import scatter { Bounds, NoRoom, Region, Scatter }
+import ./helpers { trillion }
 
 // A digest of some numbers, and of their order.
 pub data Digest { value: Int = 0 }
@@ -146,7 +147,7 @@ test "points stay put among regions of every size and density" {
 fn with_a_faint_half<n>() -> Int {
   var digest = Digest {}, half = cube<n>(0, 1000)
   half.high[n - 1] = 500
-  for total in [1000, 1_000_000_000_000] {
+  for total in [1000, trillion] {
     for quarters in 1..=80 {
       regions = [Region { bounds: half, density: quarters }]
       points = Scatter.new(quarters, cube<n>(0, 1000), total, regions, 4 * total - quarters)

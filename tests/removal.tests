@@ -1,4 +1,5 @@
 import scatter { Bounds, Scatter }
+import ./helpers { trillion }
 import ./model { Corners }
 
 // This has a few numbers that no point has.
@@ -35,7 +36,7 @@ test "a removal takes away one point and leaves the others alone" (
 }
 
 test "removing one of a trillion points empties its cell" {
-  var points = Scatter.new(5, Bounds { low: [0, 0], high: [1 << 50, 1 << 50] }, 1_000_000_000_000)
+  var points = Scatter.new(5, Bounds { low: [0, 0], high: [1 << 50, 1 << 50] }, trillion)
   [x, y] = try points.position(123_456_789_012)
   cell = Bounds { low: [x, y], high: [x + 1, y + 1] }
   expect points.count(cell) == 1

@@ -1,5 +1,6 @@
 import parallel
 import scatter { Bounds, Point, Region, Scatter }
+import ./helpers { trillion }
 import ./model { Coordinate, Corners, Ring, Total, World }
 
 type Query =
@@ -58,7 +59,7 @@ test "a seed gives the points that it always has" {
     Region { bounds: Bounds { low: [-5_000_000; 3], high: [0; 3] }, density: 20_000_000 },
   ]
 
-  stars = Scatter.new(-42, grid, 1_000_000_000_000, regions)
+  stars = Scatter.new(-42, grid, trillion, regions)
   expect stars.count(regions[2].bounds) == 231
   expect stars.position(999_999_999_999) == [999_650_043_461, 999_977_489_225, 999_828_403_846]
   expect stars.nearest([1; 3])[0].number == 141_993_860_247

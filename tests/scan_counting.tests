@@ -1,7 +1,6 @@
 import scatter { Bounds, Scan, Scatter }
+import ./helpers { galaxy, thousand, trillion }
 import ./model { Radius, Ring, World }
-
-const trillion = 1_000_000_000_000
 
 fn counts_like_the_model<n>(points: Scatter<n>, scans: [Scan<n>]) -> Bool {
   scans.all(scan => points.count_within(scan) == model.points_within(points, scan).size)
@@ -44,7 +43,7 @@ test "a circle and the rings around it add up to the whole" (seed: Int, radii: L
 }
 
 test "circles and rings among a thousand points" {
-  points = Scatter.new(1, Bounds { low: [0, 0], high: [100, 100] }, 1000)
+  points = thousand()
   expect [5, 25, -5].map(radius => points.count_within(Scan { centre: [50, 50], radius }))
     == [10, 202, 0]
   expect points.count_within(Scan { centre: [50, 50], radius: 25, inner_radius: 5 }) == 192
@@ -57,10 +56,6 @@ test "circles and rings among a thousand points" {
   expect points.count_within(Scan { centre: [20, 70], radius: 0 }) == 1
   expect points.count_within(Scan { centre: [-10, 50], radius: 15 }) == 7
   expect points.count_within(Scan { centre: [-10, 50], radius: Int.max_value() }) == 1000
-}
-
-fn galaxy<n>() -> Scatter<n> {
-  Scatter.new(42, Bounds { low: [-1_000_000_000; n], high: [1_000_000_000; n] }, trillion)
 }
 
 test "a circle of a billion points" {

@@ -1,4 +1,5 @@
 import scatter { Bounds, Scan, Scatter }
+import ./helpers { thousand }
 import ./model { Ring, Total, World }
 
 fn lists_like_the_model<n>(points: Scatter<n>, scans: [Scan<n>], first: Int) -> Bool {
@@ -31,10 +32,6 @@ test "so does any scan on five axes, on the largest grid" (seed: Int, scan: Scan
   grid = Bounds { low: [Int.min_value(); 5], high: [Int.max_value(); 5] }
   widest = Scan { ..scan, radius: Int.max_value() }
   expect lists_like_the_model(Scatter.new(seed, grid, 100), [scan, widest], first)
-}
-
-fn thousand() -> Scatter<2> {
-  Scatter.new(1, Bounds { low: [0, 0], high: [100, 100] }, 1000)
 }
 
 fn numbers(points: Scatter<2>, scan: Scan<2>, first: Int = 0) -> List<Int> {

@@ -1,14 +1,9 @@
 // No proof covers how long a query takes, so these limit it.
 
-import scatter { Bounds, Scan, Scatter }
+import scatter { Bounds, Point, Scan, Scatter }
 import tasks
+import ./helpers { first_outward, galaxy, quickly, trillion }
 import ./model
-
-// Returns a query's answer, and fails the test if that takes long. A test measures the time in
-// steps, so it's the same on every machine.
-fn quickly<T: Owned + Copy>(query: fn() -> T) -> T {
-  tasks.isolated(limits: tasks.Limits { cpu: :total(200us) }, () => query())
-}
 
 test "timestamps can be used up from the start of a listing" {
   year = Bounds { low: [0], high: [31_536_000_000] }
@@ -20,7 +15,7 @@ test "timestamps can be used up from the start of a listing" {
 }
 
 test "a crowded cell can be mined, nearest first" {
-  var stars = Scatter.new(1, Bounds { low: [0, 0], high: [1000, 1000] }, 1_000_000_000_000)
+  var stars = Scatter.new(1, Bounds { low: [0, 0], high: [1000, 1000] }, trillion)
   first = try stars.nth(model.box_of([7, 7]), 0)
   for number in first.number..first.number + 10_000 {
     expect quickly(() => stars.nearest([7, 7])).map(star => star.number) == [number]
@@ -31,8 +26,6 @@ test "a crowded cell can be mined, nearest first" {
 // A grid's side is from one cell, which has every point, to far more cells than there are points.
 type SideBits = Int where 0 <= it <= 40
 type Number = Int where 0 <= it < trillion - run_size
-
-const trillion = 1_000_000_000_000
 
 // No query can go through this many points quickly.
 const run_size = 50_000
@@ -143,20 +136,13 @@ test "a ring doesn't go through the crowded cells that it leaves out" {
 
 test "going outward starts and resumes at once, though a cell holds half a trillion" {
   points = Scatter.new(1, Bounds { low: [0, 0], high: [2, 1] }, trillion)
-  expect first_two(points, none) == [(499_999_766_975, [1, 0]), (499_999_766_976, [1, 0])]
-  expect first_two(points, 999_999_999_999) == [(0, [0, 0]), (1, [0, 0])]
-  expect first_two(points, 499_999_766_974).is_empty()
-  expect first_two(points, 777_777_777_777)
-    == [(777_777_777_778, [1, 0]), (777_777_777_779, [1, 0])]
-}
-
-fn first_two(points: Scatter<2>, after: Int?) -> List<(Int, [Int; 2])> {
-  quickly(() => {
-    var outward = points.outward([5, 0], after)
-    [outward.next(), outward.next()].filter_map(
-      found => found.map(point => (point.number, point.position))
-    )
-  })
+  expect quickly(() => first_outward(points, [5, 0], 2))
+    == [499_999_766_975, 499_999_766_976].map(number => Point { number, position: [1, 0] })
+  expect quickly(() => first_outward(points, [5, 0], 2, after: 999_999_999_999))
+    == [0, 1].map(number => Point { number, position: [0, 0] })
+  expect quickly(() => first_outward(points, [5, 0], 2, after: 499_999_766_974)).is_empty()
+  expect quickly(() => first_outward(points, [5, 0], 2, after: 777_777_777_777))
+    == [777_777_777_778, 777_777_777_779].map(number => Point { number, position: [1, 0] })
 }
 
 test "resuming doesn't go through the points that it has passed" {
@@ -171,7 +157,7 @@ test "resuming doesn't go through the points that it has passed" {
 
 test "the nearest take little memory from far away, where going outward takes 250 MB" {
   set_time_limit(120s)
-  points = Scatter.new(42, Bounds { low: [-1_000_000_000; 3], high: [1_000_000_000; 3] }, trillion)
+  points = galaxy<3>()
   nearest = tasks.isolated(
     limits: tasks.Limits { memory: 2 << 20 },
     () => points.nearest([1_000_000_000_000_000, 5, 5], 1000),

@@ -1,4 +1,5 @@
 import scatter { Bounds, Region, Scatter }
+import ./helpers { galaxy }
 import ./model { Corners, World }
 
 const least = Int.min_value()
@@ -64,17 +65,15 @@ test "a box wraps at the grid's edges, though only a region has points" {
 }
 
 test "a box across a corner of a plane, among a trillion points" {
-  grid = Bounds { low: [-1_000_000_000; 2], high: [1_000_000_000; 2] }
   box = Bounds { low: [980_000_000; 2], high: [1_050_000_000; 2] }
-  expect Scatter.new(42, grid, 1_000_000_000_000).count_wrapping(box) == 1_225_036_393
+  expect galaxy<2>().count_wrapping(box) == 1_225_036_393
 }
 
 test "a box across two edges of space, among a trillion points" {
-  grid = Bounds { low: [-1_000_000_000; 3], high: [1_000_000_000; 3] }
   box = Bounds {
     low: [990_000_000, -20_000_000, -1_025_000_000],
     high: [1_030_000_000, 20_000_000, -985_000_000],
   }
 
-  expect Scatter.new(42, grid, 1_000_000_000_000).count_wrapping(box) == 8_002_801
+  expect galaxy<3>().count_wrapping(box) == 8_002_801
 }

@@ -1,4 +1,5 @@
 import scatter { Bounds, Point, Scatter }
+import ./helpers { thousand }
 import ./model { Corners, Total, World }
 
 // Whether every answer about a wrapping box agrees with this list.
@@ -61,10 +62,6 @@ test "nor does moving a box by whole laps" (world: World<2>, at: Corners<2>, lap
   }
 
   expect has_just(points, moved, points.points_wrapping(at.box()).list(), world.total / 2)
-}
-
-fn thousand() -> Scatter<2> {
-  Scatter.new(1, Bounds { low: [0, 0], high: [100, 100] }, 1000)
 }
 
 fn numbers(points: Scatter<2>, box: Bounds<2>, first: Int = 0) -> List<Int> {
