@@ -1,8 +1,8 @@
-// No proof covers how long a query takes, so these limit it.
+// No proof covers how long a query takes, so these limit it. The limits that are just about
+// `nearest` are in nearest_costs.tests.
 
 import scatter { Bounds, Point, Scan, Scatter }
-import tasks
-import ./helpers { first_outward, galaxy, quickly, trillion }
+import ./helpers { first_outward, quickly, trillion }
 import ./model
 
 test "timestamps can be used up from the start of a listing" {
@@ -11,15 +11,6 @@ test "timestamps can be used up from the start of a listing" {
   for number in 0..10_000 {
     expect quickly(() => times.points(year).get(0))?.number == number
     _ = times.remove(number)
-  }
-}
-
-test "a crowded cell can be mined, nearest first" {
-  var stars = Scatter.new(1, Bounds { low: [0, 0], high: [1000, 1000] }, trillion)
-  first = try stars.nth(model.box_of([7, 7]), 0)
-  for number in first.number..first.number + 10_000 {
-    expect quickly(() => stars.nearest([7, 7])).map(star => star.number) == [number]
-    _ = stars.remove(number)
   }
 }
 
@@ -153,23 +144,4 @@ test "resuming doesn't go through the points that it has passed" {
   square = Scatter.new(1, Bounds { low: [0, 0], high: [1 << 60, 1 << 60] }, trillion)
   [in_corner] = square.nearest([1 << 60, 1 << 60]) else panic("there are points")
   expect quickly(() => square.outward([0, 0], in_corner.number).count()) < 10
-}
-
-test "the nearest take little memory from far away, where going outward takes 250 MB" {
-  set_time_limit(120s)
-  points = galaxy<3>()
-  nearest = tasks.isolated(
-    limits: tasks.Limits { memory: 2 << 20 },
-    () => points.nearest([1_000_000_000_000_000, 5, 5], 1000),
-  )
-  expect nearest[0].number == 946429393754 and nearest[999].number == 839098434161
-}
-
-test "the nearest take little memory on many axes, where a great many nodes are about as near" {
-  points = Scatter.new(42, Bounds { low: [0; 14], high: [1_000_000_000; 14] }, trillion)
-  nearest = tasks.isolated(
-    limits: tasks.Limits { memory: 1 << 20 },
-    () => points.nearest([512_345_678; 14], 3),
-  )
-  expect nearest[2].number == 272504649478
 }

@@ -1,9 +1,38 @@
-// Asks for the nearest points among galaxies that are far apart, and limits what that costs.
+// No proof covers the time or the memory that `nearest` takes, so these limit both.
 
 import scatter { Bounds, Point, Region, Scatter }
 import sim
 import tasks
-import ./helpers { first_outward, quickly, trillion }
+import ./helpers { first_outward, galaxy, quickly, trillion }
+import ./model
+
+test "the nearest take little memory from far away, where going outward takes 250 MB" {
+  set_time_limit(120s)
+  points = galaxy<3>()
+  nearest = tasks.isolated(
+    limits: tasks.Limits { memory: 2 << 20 },
+    () => points.nearest([1_000_000_000_000_000, 5, 5], 1000),
+  )
+  expect nearest[0].number == 946429393754 and nearest[999].number == 839098434161
+}
+
+test "the nearest take little memory on many axes, where a great many nodes are about as near" {
+  points = Scatter.new(42, Bounds { low: [0; 14], high: [1_000_000_000; 14] }, trillion)
+  nearest = tasks.isolated(
+    limits: tasks.Limits { memory: 1 << 20 },
+    () => points.nearest([512_345_678; 14], 3),
+  )
+  expect nearest[2].number == 272504649478
+}
+
+test "a crowded cell can be mined, nearest first" {
+  var stars = Scatter.new(1, Bounds { low: [0, 0], high: [1000, 1000] }, trillion)
+  first = try stars.nth(model.box_of([7, 7]), 0)
+  for number in first.number..first.number + 10_000 {
+    expect quickly(() => stars.nearest([7, 7])).map(star => star.number) == [number]
+    _ = stars.remove(number)
+  }
+}
 
 const far = 1_000_000_000_000_000_000
 const side = 1_000_000_000
@@ -61,14 +90,14 @@ data Galaxy<n> { place: [Place; n], side_bits: [SideBits; n], density_bits: Dens
 data Sky<n> { seed: Int, apart_bits: ApartBits, galaxies: [Galaxy<n>; 6], has_background: Bool }
 
 fn Sky.regions(self) -> List<Region<n>> {
-  @galaxies.map(galaxy => {
+  @galaxies.map(drawn => {
     var bounds = Bounds { low: [0; n], high: [0; n] }
     for axis in 0..n {
-      bounds.low[axis] = Int(galaxy.place[axis]) << @apart_bits
-      bounds.high[axis] = bounds.low[axis] + (1 << galaxy.side_bits[axis])
+      bounds.low[axis] = Int(drawn.place[axis]) << @apart_bits
+      bounds.high[axis] = bounds.low[axis] + (1 << drawn.side_bits[axis])
     }
 
-    Region { bounds, density: 1 << galaxy.density_bits }
+    Region { bounds, density: 1 << drawn.density_bits }
   })
 }
 
