@@ -1,6 +1,6 @@
 #!/bin/sh
-# Queries scatters that have almost as many axes as `new` can define. How many that is depends on the
-# build, so this tries both kinds.
+# Queries scatters that have almost as many axes as `new` can define. How many that is depends on
+# the build, so this tries both kinds.
 set -eu
 
 package=$PWD
@@ -32,8 +32,13 @@ fn answers_in_the_core<n>() -> Bool {
   first = points.points(core<n>()).get(0) else return false
   cell = Bounds { low: first.position, high: arrays.map(first.position, at => at + 1) }
   scan = Scan { centre: first.position, radius: 0 }
-  points.position(first.number) == first.position
-    and points.outward(first.position, first.number).target == first.position
+
+  // Resuming starts by descending to the point that it resumes after, which mustn't run out of
+  // stack. Taking a step from there would search too long on this many axes, so the check of the
+  // target is only here to use the result.
+  resumed = points.outward(first.position, after: first.number)
+  resumed.target == first.position
+    and points.position(first.number) == first.position
     and [points.count(cell), points.count_wrapping(cell), points.count_within(scan)] == [1, 1, 1]
     and points.nth(cell, 0) == first
     and points.nth_wrapping(cell, 0) == first

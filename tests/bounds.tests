@@ -80,7 +80,7 @@ test "every cut of every small box sorts its cells by their coordinate" {
   }
 }
 
-test "the other calls on every small box agree with its cells" {
+test "is_empty, has, overlaps and covers agree with the cells of every small box" {
   boxes = small_boxes().map(box => (box, cells_in(box)))
   for (box, cells) in boxes {
     expect box.is_empty() == cells.is_empty()

@@ -24,7 +24,11 @@ test "a count in space is the model's" (world: World<3>, boxes: [Corners<3>; 4])
   expect counts_like_the_model(world, boxes)
 }
 
-test "so is a count with any coordinates at all" (seed: Int, grid: Bounds<2>, box: Bounds<2>) {
+test "a count with any coordinates at all is the model's" (
+  seed: Int,
+  grid: Bounds<2>,
+  box: Bounds<2>,
+) {
   points = Scatter.new(seed, grid, if grid.is_empty() { 0 } else { 100 })
   expect points.count(box) == model.points_in(points, box).size
 }

@@ -63,17 +63,17 @@ test "the nearest are quick from one cell outside a galaxy" {
   expect nearest[0].position == [2_000_000_000_000_063_413, 499_935_035, 499_958_406]
 }
 
-test "the nearest are quick as a ship approaches it" {
+test "the nearest are quick as a ship approaches a galaxy" {
   nearest = nearest_thousand(in_a_row(0, far, 1, 0), [2 * far - 100_000_000, middle, middle])
   expect nearest[0].number == 566964401569 and nearest[999].number == 593750106698
 }
 
-test "the nearest are quick if the row is along another axis" {
+test "the nearest are quick beside a row of galaxies along the last axis" {
   nearest = nearest_thousand(in_a_row(2, far, 1, 0), [middle, middle, 2 * far - 1])
   expect nearest[0].number == 526785712413 and nearest[999].number == 633928508323
 }
 
-test "the nearest are quick with a background" {
+test "the nearest are quick beside a galaxy that has a background" {
   nearest = nearest_thousand(in_a_row(0, trillion, far, 1), [2 * trillion - 1, middle, middle])
   expect nearest[0].number == 593750066246 and nearest[999].number == 566964178000
 }

@@ -18,7 +18,10 @@ test "going outward in space is the model's, from anywhere" (world: World<3>, ta
   expect goes_like_the_model(world.scatter(), target)
 }
 
-test "so is going across the largest grid, on five axes" (seed: Int, target: [Int; 5]) {
+test "going outward across the largest grid, on five axes, is the model's" (
+  seed: Int,
+  target: [Int; 5],
+) {
   grid = Bounds { low: [Int.min_value(); 5], high: [Int.max_value(); 5] }
   expect goes_like_the_model(Scatter.new(seed, grid, 100), target)
 }
@@ -62,12 +65,12 @@ test "crowded cells that tie are resumed in order of number, up to the largest" 
     == [points.count(model.box_of([0, 0]))]
 }
 
-test "an empty grid has nothing to go through" {
+test "going outward on an empty grid finds nothing" {
   points = Scatter.new(1, Bounds { low: [5, 5], high: [0, 9] }, 0)
   expect points.outward([0, 0]).get(0) is none
 }
 
-test "among a trillion points, the first are those that are nearest" (seed: Int) {
+test "among a trillion points, going outward begins with the nearest" (seed: Int) {
   points = Scatter.new(seed, Bounds { low: [0; 3], high: [20_000; 3] }, trillion)
   expect first_outward(points, [777; 3], 300) == points.nearest([777; 3], 300)
 }

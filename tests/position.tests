@@ -38,7 +38,7 @@ test "on a line, the numbers are in order of position" {
   expect List.filled_by(500, number => times.position(number) else panic("it exists")).is_sorted()
 }
 
-test "they stay in order among regions and removals" (world: World<1>) {
+test "on a line, the numbers stay in order among regions and removals" (world: World<1>) {
   points = world.scatter()
   expect model.points_in(points, points.grid).map(point => point.position).is_sorted()
 }

@@ -16,11 +16,11 @@ fn has_like_the_model<n>(scan: Scan<n>, cell: [Int; n]) -> Bool {
   scan.has(cell) == model.is_in_range(cell, scan)
 }
 
-test "so does any scan on a line" (scan: Scan<1>, cell: [Int; 1]) {
+test "any scan on a line has the model's cells" (scan: Scan<1>, cell: [Int; 1]) {
   expect has_like_the_model(scan, cell)
 }
 
-test "so does any scan on five axes" (scan: Scan<5>, cell: [Int; 5]) {
+test "any scan on five axes has the model's cells" (scan: Scan<5>, cell: [Int; 5]) {
   expect has_like_the_model(scan, cell)
 }
 

@@ -18,13 +18,13 @@ test "a scan's count in space is the model's" (world: World<3>, ring: Ring<3>) {
   expect counts_like_the_model(world.scatter(), ring.scans())
 }
 
-test "so is the count of any scan, on any grid" (seed: Int, grid: Bounds<2>, scan: Scan<2>) {
+test "any scan's count on any grid is the model's" (seed: Int, grid: Bounds<2>, scan: Scan<2>) {
   expect counts_like_the_model(Scatter.new(seed, grid, if grid.is_empty() { 0 } else { 100 }), [
     scan,
   ])
 }
 
-test "so is the count of any scan, on the largest grid" (seed: Int, scan: Scan<3>) {
+test "any scan's count on the largest grid is the model's" (seed: Int, scan: Scan<3>) {
   grid = Bounds { low: [Int.min_value(); 3], high: [Int.max_value(); 3] }
   widest = Scan { ..scan, radius: Int.max_value() }
   expect counts_like_the_model(Scatter.new(seed, grid, 200), [scan, widest])

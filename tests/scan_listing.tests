@@ -28,7 +28,11 @@ test "a scan in space lists the model's points" (world: World<3>, ring: Ring<3>,
   expect lists_like_the_model(world.scatter(), ring.scans(), first)
 }
 
-test "so does any scan on five axes, on the largest grid" (seed: Int, scan: Scan<5>, first: Int) {
+test "any scan on the largest grid, on five axes, lists the model's points" (
+  seed: Int,
+  scan: Scan<5>,
+  first: Int,
+) {
   grid = Bounds { low: [Int.min_value(); 5], high: [Int.max_value(); 5] }
   widest = Scan { ..scan, radius: Int.max_value() }
   expect lists_like_the_model(Scatter.new(seed, grid, 100), [scan, widest], first)

@@ -21,11 +21,15 @@ test "a wrapping count in space is the model's" (world: World<3>, corners: Corne
   expect counts_like_the_model(world.scatter(), corners.box())
 }
 
-test "so is one with any coordinates at all" (seed: Int, grid: Bounds<2>, box: Bounds<2>) {
+test "a wrapping count with any coordinates at all is the model's" (
+  seed: Int,
+  grid: Bounds<2>,
+  box: Bounds<2>,
+) {
   expect counts_like_the_model(Scatter.new(seed, grid, if grid.is_empty() { 0 } else { 100 }), box)
 }
 
-test "so is one whose edges, and the grid's, are at the ends of Int" {
+test "a wrapping count is the model's when its edges and the grid's are at the ends of Int" {
   edges = [least, least + 1, least / 2, -1, 0, 3, most / 2, most - 1, most]
   boxes = edges.flat_map(low => edges.map(high => Bounds { low: [low], high: [high] }))
   for grid in boxes {
@@ -64,12 +68,12 @@ test "a box wraps at the grid's edges, though only a region has points" {
   expect points.count_wrapping(Bounds { low: [90], high: [110] }) == 1000
 }
 
-test "a box across a corner of a plane, among a trillion points" {
+test "a wrapping box across a corner of a plane, among a trillion points" {
   box = Bounds { low: [980_000_000; 2], high: [1_050_000_000; 2] }
   expect galaxy<2>().count_wrapping(box) == 1_225_036_393
 }
 
-test "a box across two edges of space, among a trillion points" {
+test "a wrapping box across two edges of space, among a trillion points" {
   box = Bounds {
     low: [990_000_000, -20_000_000, -1_025_000_000],
     high: [1_030_000_000, 20_000_000, -985_000_000],

@@ -22,20 +22,29 @@ test "wrapping on a line lists the model's points" (world: World<1>, at: Corners
   expect lists_like_the_model(world.scatter(), at.box(), first)
 }
 
-test "so does wrapping on a plane" (world: World<2>, at: Corners<2>, first: Total) {
+test "wrapping on a plane lists the model's points" (
+  world: World<2>,
+  at: Corners<2>,
+  first: Total,
+) {
   expect lists_like_the_model(world.scatter(), at.box(), first)
 }
 
-test "so does wrapping in space" (world: World<3>, at: Corners<3>, first: Total) {
+test "wrapping in space lists the model's points" (world: World<3>, at: Corners<3>, first: Total) {
   expect lists_like_the_model(world.scatter(), at.box(), first)
 }
 
-test "so do any coordinates at all" (seed: Int, grid: Bounds<2>, box: Bounds<2>, first: Int) {
+test "wrapping with any coordinates at all lists the model's points" (
+  seed: Int,
+  grid: Bounds<2>,
+  box: Bounds<2>,
+  first: Int,
+) {
   points = Scatter.new(seed, grid, if grid.is_empty() { 0 } else { 100 })
   expect lists_like_the_model(points, box, first)
 }
 
-test "so does a box that falls into 2^40 pieces" {
+test "a wrapping box that falls into 2^40 pieces lists the model's points" {
   points = Scatter.new(1, Bounds { low: [0; 40], high: [100; 40] }, 200)
   box = Bounds { low: [50; 40], high: [148; 40] }
   expect 0 < points.count_wrapping(box) < 200 and lists_like_the_model(points, box, 100)
@@ -52,7 +61,11 @@ test "wrapping changes nothing on the grid" (world: World<2>, at: Corners<2>, fi
   expect has_just(points, box, points.points(box).list(), first)
 }
 
-test "nor does moving a box by whole laps" (world: World<2>, at: Corners<2>, laps: [i32; 2]) {
+test "moving a wrapping box by whole laps changes none of its answers" (
+  world: World<2>,
+  at: Corners<2>,
+  laps: [i32; 2],
+) {
   points = world.scatter()
   var moved = at.box()
   for axis in 0..2 {
@@ -72,7 +85,7 @@ const east = Bounds { low: [95, 40], high: [105, 50] }
 const corner = Bounds { low: [-5, -5], high: [5, 5] }
 const in_corner = [0, 2, 3, 6, 326, 329, 336, 653, 656, 664, 988, 989, 992, 997]
 
-test "a box across an edge" {
+test "a wrapping box across an edge" {
   points = thousand()
   expect points.count_wrapping(east) == 9 and points.count(east) == 3
   expect numbers(points, east) == [76, 77, 78, 80, 81, 82, 735, 740, 741]
@@ -88,9 +101,9 @@ fn expect_the_whole_corner(points: Scatter<2>) {
   expect points.nth_wrapping(corner, 8) == Point { number: 656, position: [99, 0] }
 }
 
-test "a box across a corner" { expect_the_whole_corner(thousand()) }
+test "a wrapping box across a corner" { expect_the_whole_corner(thousand()) }
 
-test "its four pieces have the same points, without wrapping" {
+test "a wrapping box across a corner has the points of its four pieces" {
   points = thousand()
   pieces =
     [[0, 0], [0, 95], [95, 0], [95, 95]].map(low => Bounds { low, high: [low[0] + 5, low[1] + 5] })
@@ -98,7 +111,7 @@ test "its four pieces have the same points, without wrapping" {
   expect has_just(points, corner, merged, 660)
 }
 
-test "boxes that are far off the grid, on it, inside out and flat" {
+test "wrapping boxes that are far off the grid, on it, inside out and flat" {
   points = thousand()
   far = Bounds { low: [1095, -260], high: [1105, -250] }
   expect points.points_wrapping(far).list() == points.points_wrapping(east).list()
@@ -109,7 +122,7 @@ test "boxes that are far off the grid, on it, inside out and flat" {
   expect has_just(points, Bounds { low: [100, 40], high: [100, 50] }, [], 0)
 }
 
-test "a box that's as wide as the grid, or wider, has each point once" {
+test "a wrapping box that's as wide as the grid, or wider, has each point once" {
   points = thousand()
   band = points.points(Bounds { low: [0, 40], high: [100, 50] }).list()
   wide = Bounds { low: [each(30, Int.min_value()), 40], high: [each(130, 131, 999), 50] }
