@@ -60,6 +60,13 @@ test "a box can be cut at the smallest and the largest Int" {
   expect up_to_largest == box and beyond.is_empty()
 }
 
+test "a box covers an empty one whose edges are inside it, and overlaps no empty one" {
+  inside = Bounds { low: [5, 5], high: [5, 8] }
+  outside = Bounds { low: [20, 5], high: [20, 8] }
+  expect sector.covers(inside) and not sector.covers(outside)
+  expect not sector.overlaps(inside) and not sector.overlaps(outside)
+}
+
 // Four coordinates are enough to put two boxes' edges in every order, flat and inside out included.
 fn small_boxes() -> List<Bounds<2>> {
   corners = model.cells_of(Bounds { low: [0, 0], high: [4, 4] })

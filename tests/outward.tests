@@ -98,6 +98,17 @@ test "resuming after a point that has been removed, and again once it's restored
   expect points.outward([50, 50]).list() == thousand().outward([50, 50]).list()
 }
 
+test "a point that's restored after it was passed isn't given on resuming" {
+  var points = thousand()
+  expect points.remove(402)
+  expect numbers_of(first_outward(points, [50, 50], 3)) == [744, 231, 222]
+
+  expect points.restore(402)
+  expect numbers_of(first_outward(points, [50, 50], 3, after: 222)) == [232, 393, 746]
+  expect points.outward([50, 50], after: 222).all(point => point.number != 402)
+  expect numbers_of(first_outward(points, [50, 50], 1)) == [402]
+}
+
 test "mining as README.md recommends, by going outward once and then removing" {
   set_time_limit(120s)
   var stars = galaxy<3>()

@@ -1,4 +1,5 @@
-import scatter { Bounds, NoRoom, Region, Scatter }
+import scatter { Bounds, NoRoom, Region, Scan, Scatter }
+import ./helpers { numbers_of }
 import ./model { Density, Patch }
 import ./statistics { is_good_fit }
 
@@ -137,4 +138,22 @@ test "no points need no room" {
   points = Scatter.new(1, grid, 0, background: 0)
   expect points.count(grid) == 0 and points.points(grid).count() == 0
   expect points.nth(grid, 0) is none and points.nearest([0, 0]) == []
+}
+
+test "from inside a void, a scan and the nearest find only the points around it" {
+  points = Scatter.new(3, Bounds { low: [0, 0], high: [100, 100] }, 1000, [
+    Region { bounds: Bounds { low: [40, 40], high: [60, 60] }, density: 0 },
+    Region { bounds: Bounds { low: [30, 30], high: [70, 70] }, density: 9 },
+  ])
+
+  expect points.count_within(Scan { centre: [50, 50], radius: 9 }) == 0
+  expect points.count_within(Scan { centre: [50, 50], radius: 11 }) == 13
+
+  nearest = points.nearest([50, 50], 4)
+  expect numbers_of(nearest) == [704, 703, 525, 701] and nearest[0].position == [60, 50]
+}
+
+test "a point has no room without regions or a background, and the failure says so" {
+  expect Scatter.new(1, Bounds { low: [0, 0], high: [10, 10] }, 1, background: 0) fails NoRoom {}
+  expect "{NoRoom {}}" == "no cell of the grid may hold a point"
 }
