@@ -39,7 +39,8 @@ pub type Listing<n> = listing.Listing<n, Bounds<n>>
 // An iterator over the points in a box that wraps.
 pub type WrappingListing<n> = listing.Listing<n, WrappedBox<n>>
 
-// What such an iterator keeps of its box. No call takes or returns one.
+// What such an iterator keeps of its box. No call takes or returns one. It's only public because
+// `WrappingListing` names it, and Stet doesn't let a public call's result name a private type.
 pub type WrappedBox<n> = wrapping.WrappedBox<n>
 
 // An iterator over the points in a scan.

@@ -8,7 +8,7 @@ import ./shape { Shape }
 
 // A node, with the numbers that were removed from it and no others.
 pub type Part<n> { pub readonly node: Node<n>, pub readonly removed: [Int] }
-  claim removals.fit(@removed, @node.first, @node.first + @node.count)
+  claim removals.fit(@removed, @node.first, @node.end())
 
 pub fn count<n>(root: Branch<n>, shape: any Shape<n>) -> Int {
   claim result == selected(root.node, root.removed, shape).size
@@ -55,10 +55,10 @@ pub fn count_up_to<n>(root: Branch<n>, shape: any Shape<n>, most: Int) -> (Int, 
       if is_covered and left <= most - found {
         found += left
       } else if node.halves() is some(halves) {
-        middle = removals.rank(removed, halves.upper.first)
-        proof selection.by_halves(node, halves, removed, middle, shape)
+        middle = removals.count_before(removed, halves.upper.first)
+        proof selection.selected_by_halves(node, halves, removed, middle, shape)
         if not shape.may_overlap(halves.lower.bounds) {
-          proof selection.none_if_apart(halves.lower, removed[..middle], shape)
+          proof selection.none_selected_if_apart(halves.lower, removed[..middle], shape)
           node.become(halves.upper)
           removed = removed[middle..]
           continue
@@ -67,7 +67,7 @@ pub fn count_up_to<n>(root: Branch<n>, shape: any Shape<n>, most: Int) -> (Int, 
         if shape.may_overlap(halves.upper.bounds) {
           pending.push(Part { node: halves.upper, removed: removed[middle..] })
         } else {
-          proof selection.none_if_apart(halves.upper, removed[middle..], shape)
+          proof selection.none_selected_if_apart(halves.upper, removed[middle..], shape)
         }
 
         node.become(halves.lower)
@@ -79,7 +79,7 @@ pub fn count_up_to<n>(root: Branch<n>, shape: any Shape<n>, most: Int) -> (Int, 
         found += in_leaf
       }
     } else {
-      proof selection.none_if_apart(node, removed, shape)
+      proof selection.none_selected_if_apart(node, removed, shape)
     }
 
     next = pending.pop() else return (found, none)

@@ -46,12 +46,12 @@ pub Listing<n, S> is Iterator {
       first = removals.next_kept(@removed, from)
       proof past_the_removed(node, @removed, @shape, from, first)
       if first >= node.end() or not @shape.may_overlap(node.bounds) {
-        proof none_if_apart(node, @removed, @shape, first)
+        proof none_listed_if_apart(node, @removed, @shape, first)
         continue
       }
 
       if node.halves() is some(halves) {
-        proof by_halves(node, halves, @removed, @shape, first)
+        proof listed_by_halves(node, halves, @removed, @shape, first)
         @pending.push(Stretch { node: halves.upper, first: max(first, halves.upper.first) })
         @pending.push(Stretch { node: halves.lower, first })
         continue
@@ -96,21 +96,21 @@ pub spec fn points_from<n>(
   shape: any Shape<n>,
   first: Int,
 ) -> [Point<n>] {
-  decreases node.first + node.count - first
+  decreases node.end() - first
 
-  if first < node.first or first >= node.first + node.count { return [] }
+  if first < node.first or first >= node.end() { return [] }
   rest = points_from(node, removed, shape, first + 1)
   if not is_selected(node, removed, shape, first) { return rest }
   [Point { number: first, position: node.position_of(first) }] + rest
 }
 
-proof fn none_if_apart<n>(node: Node<n>, removed: [Int], shape: any Shape<n>, first: Int) {
-  require first >= node.first + node.count or not shape.may_overlap(node.bounds)
+proof fn none_listed_if_apart<n>(node: Node<n>, removed: [Int], shape: any Shape<n>, first: Int) {
+  require first >= node.end() or not shape.may_overlap(node.bounds)
 
   claim points_from(node, removed, shape, first).size == 0
-  decreases node.first + node.count - first
+  decreases node.end() - first
 
-  if first < node.first + node.count { none_if_apart(node, removed, shape, first + 1) }
+  if first < node.end() { none_listed_if_apart(node, removed, shape, first + 1) }
 }
 
 proof fn past_the_removed<n>(
@@ -128,7 +128,7 @@ proof fn past_the_removed<n>(
   if from < first { past_the_removed(node, removed, shape, from + 1, first) }
 }
 
-proof fn by_halves<n>(
+proof fn listed_by_halves<n>(
   node: Node<n>,
   halves: Halves<n>,
   removed: [Int],
@@ -140,9 +140,9 @@ proof fn by_halves<n>(
   claim points_from(node, removed, shape, first)
     == points_from(halves.lower, removed, shape, first)
       + points_from(halves.upper, removed, shape, max(first, halves.upper.first))
-  decreases node.first + node.count - first
+  decreases node.end() - first
 
-  if first < node.first + node.count { by_halves(node, halves, removed, shape, first + 1) }
+  if first < node.end() { listed_by_halves(node, halves, removed, shape, first + 1) }
 }
 
 // The points are those of the selected numbers, each at its own position.
@@ -151,14 +151,14 @@ pub proof fn are_selected<n>(node: Node<n>, removed: [Int], shape: any Shape<n>,
 
   spec points = points_from(node, removed, shape, first)
 
-  claim points.map(point => point.number) == range_list(first, node.first + node.count)
-    .filter(number => is_selected(node, removed, shape, number))
+  claim points.map(point => point.number)
+    == range_list(first, node.end()).filter(number => is_selected(node, removed, shape, number))
   claim every point in points { point.position == node.position_of(point.number) }
 
-  decreases node.first + node.count - first
+  decreases node.end() - first
 
-  if first < node.first + node.count {
+  if first < node.end() {
     are_selected(node, removed, shape, first + 1)
-    range_list_join(first, first + 1, node.first + node.count)
+    range_list_join(first, first + 1, node.end())
   }
 }

@@ -21,7 +21,7 @@ data Candidate<n> { rank: Rank, position: [Int; n] }
 // A node that's still to be searched, with the numbers that were removed from it and no others.
 // None of its points is nearer to the target than `least`.
 type Part<n> { node: Node<n>, removed: [Int], least: Distance }
-  claim removals.fit(@removed, @node.first, @node.first + @node.count)
+  claim removals.fit(@removed, @node.first, @node.end())
 
 // The heap has the best points so far, with the worst of them on top.
 type Search<n> { target: [Int; n], limit: Int, best: Heap<Candidate<n>> }
@@ -203,7 +203,7 @@ inline fn Part.split(take self, take halves: Halves<n>, target: [Int; n]) -> (Pa
   require halves.lower.first == @node.first, halves.upper.first == halves.lower.end()
   require halves.upper.end() == @node.end()
 
-  middle = removals.rank(@removed, halves.upper.first)
+  middle = removals.count_before(@removed, halves.upper.first)
   to_lower = least_distance(halves.lower, target)
   to_upper = least_distance(halves.upper, target)
   lower = Part { node: halves.lower, removed: @removed[..middle], least: to_lower }
@@ -336,17 +336,17 @@ pub spec fn precedes<n>(node: Node<n>, target: [Int; n], one: Int, other: Int) -
 }
 
 pub spec fn is_kept<n>(node: Node<n>, removed: [Int], number: Int) -> Bool {
-  node.first <= number < node.first + node.count and not removed.has(number)
+  node.first <= number < node.end() and not removed.has(number)
 }
 
 spec fn rank_of<n>(node: Node<n>, target: [Int; n], number: Int) -> Rank {
-  require node.first <= number < node.first + node.count
+  require node.first <= number < node.end()
 
   Rank { distance: distance.between(node.position_of(number), target), number }
 }
 
 spec fn candidate_of<n>(node: Node<n>, target: [Int; n], number: Int) -> Candidate<n> {
-  require node.first <= number < node.first + node.count
+  require node.first <= number < node.end()
 
   Candidate { rank: rank_of(node, target, number), position: node.position_of(number) }
 }

@@ -228,10 +228,10 @@ pub spec fn nodes_in<n>(node: Node<n>) -> Int {
 
 // Where one of the node's points is.
 pub spec fn Node.position_of(self, number: Int) -> [Int; n] {
-  claim if @first <= number < @first + @count { @bounds.has(result) }
+  claim if @first <= number < @end() { @bounds.has(result) }
   decreases @extent()
 
-  if number < @first or number >= @first + @count { return @bounds.low }
+  if number < @first or number >= @end() { return @bounds.low }
   halves = @halves() else return @point(number).position
   if number < halves.upper.first {
     halves.lower.position_of(number)
@@ -243,7 +243,7 @@ pub spec fn Node.position_of(self, number: Int) -> [Int; n] {
 // On a line, no point is beyond one with a higher number.
 pub proof fn in_order<n>(node: Node<n>) {
   claim if n == 1 {
-    every later in node.first..node.first + node.count {
+    every later in node.first..node.end() {
       every earlier in node.first..later {
         node.position_of(earlier)[0] <= node.position_of(later)[0]
       }

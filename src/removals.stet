@@ -2,7 +2,7 @@
 // consecutive numbers, so a search can carry just that node's slice of it.
 
 // Returns how many of the numbers are less than this one.
-pub fn rank(removed: [Int], number: Int) -> Int {
+pub fn count_before(removed: [Int], number: Int) -> Int {
   claim 0 <= result <= removed.size
   claim if is_ascending(removed) {
     every at, other in removed { (at < result) == (other < number) }
@@ -14,7 +14,7 @@ pub fn rank(removed: [Int], number: Int) -> Int {
 pub fn has(removed: [Int], number: Int) -> Bool {
   claim if is_ascending(removed) { result == removed.has(number) }
 
-  removed.get(rank(removed, number)) == number
+  removed.get(count_before(removed, number)) == number
 }
 
 // Returns the number at this index among those from `first` on that aren't removed. None of the
@@ -40,7 +40,7 @@ pub fn next_kept(removed: [Int], first: Int) -> Int {
     not removed.has(result) and every number in first..result { removed.has(number) }
   }
 
-  later = removed[rank(removed, first)..]
+  later = removed[count_before(removed, first)..]
   if later.first() != first { return first }
   run = later.size.partition_point(at => later[at] - at == first)
   proof all_taken(later, first, run)
@@ -57,7 +57,7 @@ pub fn add(edit removed: List<Int>, number: Int) -> Bool {
   }
 
   if has(removed, number) { return false }
-  removed.insert(rank(removed, number), number)
+  removed.insert(count_before(removed, number), number)
   true
 }
 
@@ -71,7 +71,7 @@ pub fn forget(edit removed: List<Int>, number: Int) -> Bool {
   }
 
   if not has(removed, number) { return false }
-  removed.remove(rank(removed, number))
+  removed.remove(count_before(removed, number))
   true
 }
 

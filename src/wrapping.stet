@@ -44,7 +44,8 @@ inline fn Arc.covers(self, low: Int, high: Int) -> Bool {
 // take one search, which finds their points in order of number.
 pub type WrappedBox<n> { arcs: [Arc; n] }
 
-// As a method, importers could call this too.
+// Returns the cells of the grid that a box lands on when it wraps. This isn't `WrappedBox.new`,
+// since importers can call a public type's methods.
 pub fn wrap<n>(box: Bounds<n>, grid: Bounds<n>) -> WrappedBox<n> {
   claim every cell: [Int; n] {
     if grid.has(cell) { result.has(cell) == lands_on(box, grid, cell) }
