@@ -140,7 +140,7 @@ pub fn Scatter.remaining(self) -> Int {
   claim never panics
   claim terminates
 
-  proof selection.all_if_covered(@root, @removed, @grid)
+  proof selection.all_if_covered(Branch(@root, @removed), @grid)
   @total() - @removed.size
 }
 
@@ -182,7 +182,7 @@ pub fn Scatter.points(self, box: Bounds<n>, first: Int = 0) -> Listing<n> {
   claim terminates
 
   proof listing.are_selected(@root, @removed, box, max(first, 0))
-  listing.start(@root, @removed, box, first)
+  listing.start(Branch(@root, @removed), box, first)
 }
 
 // Returns the point at this index of a box's listing, counting from 0, or none if there isn't one.
@@ -223,7 +223,7 @@ pub fn Scatter.points_wrapping(self, box: Bounds<n>, first: Int = 0) -> Wrapping
   wrapped = wrap(box, @grid)
   proof @selects_wrapping(box, wrapped, max(first, 0))
   proof listing.are_selected(@root, @removed, wrapped, max(first, 0))
-  listing.start(@root, @removed, wrapped, first)
+  listing.start(Branch(@root, @removed), wrapped, first)
 }
 
 // Returns the point at this index of a wrapping box's listing, counting from 0, or none if there
@@ -261,7 +261,7 @@ pub fn Scatter.points_within(self, scan: Scan<n>, first: Int = 0) -> ScanListing
   claim terminates
 
   proof listing.are_selected(@root, @removed, scan, max(first, 0))
-  listing.start(@root, @removed, scan, first)
+  listing.start(Branch(@root, @removed), scan, first)
 }
 
 // Returns the point at this index of a scan's listing, counting from 0, or none if there isn't one.

@@ -2,16 +2,11 @@
 
 import ./branch { Branch }
 import ./node { Node, nodes_in }
-import ./removals
 import ./selection { selected }
 import ./shape { Shape }
 
-// A node, with the numbers that were removed from it and no others.
-pub type Part<n> { pub readonly node: Node<n>, pub readonly removed: [Int] }
-  claim removals.fit(@removed, @node.first, @node.end())
-
-pub fn count<n>(root: Branch<n>, shape: any Shape<n>) -> Int {
-  claim result == selected(root.node, root.removed, shape).size
+pub fn count<n>(take root: Branch<n>, shape: any Shape<n>) -> Int {
+  claim result == selected(old root, shape).size
   claim terminates
 
   count_up_to(root, shape, Int.max_value()).0
@@ -19,81 +14,72 @@ pub fn count<n>(root: Branch<n>, shape: any Shape<n>) -> Int {
 
 // Counts in order of number. If a leaf would take the count past `most`, it stops there, and
 // returns that leaf with the count before it.
-pub fn count_up_to<n>(root: Branch<n>, shape: any Shape<n>, most: Int) -> (Int, Part<n>?) {
+pub fn count_up_to<n>(take root: Branch<n>, shape: any Shape<n>, most: Int) -> (Int, Branch<n>?) {
   from root
   require most >= 0
 
-  spec numbers = selected(root.node, root.removed, shape)
+  spec numbers = selected(old root, shape)
 
   claim 0 <= result.0 <= most
   claim if result.1 is some(leaf) {
     leaf.node.halves() is none
-      and is_inside(leaf.node, root.node)
-      and most < result.0 + selected(leaf.node, leaf.removed, shape).size <= numbers.size
-      and selected(leaf.node, leaf.removed, shape)[most - result.0] == numbers[most]
+      and is_inside(leaf.node, (old root).node)
+      and most < result.0 + selected(leaf, shape).size <= numbers.size
+      and selected(leaf, shape)[most - result.0] == numbers[most]
   } else {
     result.0 == numbers.size
   }
 
-  // Keeping `node` and `removed` in one Part would slow this down by a quarter or more.
-  var found = 0, node: Node<n> = root.node, removed = root.removed, pending = List<Part<n>>()
+  var found = 0, branch = root, pending = List<Branch<n>>()
   loop {
-    invariant removals.fit(removed, node.first, node.end())
-    invariant is_inside(node, root.node)
-    invariant every part in pending { is_inside(part.node, root.node) }
+    invariant is_inside(branch.node, (old root).node)
+    invariant every later in pending { is_inside(later.node, (old root).node) }
     invariant 0 <= found <= most and found <= numbers.size
-    invariant numbers[found..] == selected(node, removed, shape) + selected_in(pending, shape)
-    decreases nodes_in(node) + pending.sum(part => nodes_in(part.node))
+    invariant numbers[found..] == selected(branch, shape) + selected_in(pending, shape)
+    decreases nodes_in(branch.node) + pending.sum(later => nodes_in(later.node))
 
-    if shape.may_overlap(node.bounds) {
-      is_covered = shape.covers(node.bounds)
-      left = node.count - removed.size
-      prove if is_covered { selected(node, removed, shape).size == left } by {
-        selection.all_if_covered(node, removed, shape)
+    if shape.may_overlap(branch.node.bounds) {
+      is_covered = shape.covers(branch.node.bounds)
+      left = branch.remaining()
+      prove if is_covered { selected(branch, shape).size == left } by {
+        selection.all_if_covered(branch, shape)
       }
 
       if is_covered and left <= most - found {
         found += left
-      } else if node.halves() is some(halves) {
-        middle = removals.count_before(removed, halves.upper.first)
-        proof selection.selected_by_halves(node, halves, removed, middle, shape)
-        if not shape.may_overlap(halves.lower.bounds) {
-          proof selection.none_selected_if_apart(halves.lower, removed[..middle], shape)
-          node.become(halves.upper)
-          removed = removed[middle..]
-          continue
+      } else if branch.node.halves() is some(halves) {
+        spec whole = branch
+        upper = branch.split_off(halves)
+        proof selection.selected_by_halves(whole, branch, upper, shape)
+        proof selection.none_selected_if_apart(branch, shape)
+        proof selection.none_selected_if_apart(upper, shape)
+        if not shape.may_overlap(branch.node.bounds) {
+          branch.become(upper)
+        } else if shape.may_overlap(upper.node.bounds) {
+          pending.push(upper)
         }
 
-        if shape.may_overlap(halves.upper.bounds) {
-          pending.push(Part { node: halves.upper, removed: removed[middle..] })
-        } else {
-          proof selection.none_selected_if_apart(halves.upper, removed[middle..], shape)
-        }
-
-        node.become(halves.lower)
-        removed = removed[..middle]
         continue
       } else {
-        in_leaf = if is_covered { left } else { count_on_edge(node, removed, shape) }
-        if in_leaf > most - found { return (found, Part { node, removed }) }
+        in_leaf = if is_covered { left } else { count_on_edge(branch, shape) }
+        if in_leaf > most - found { return (found, branch) }
         found += in_leaf
       }
     } else {
-      proof selection.none_selected_if_apart(node, removed, shape)
+      proof selection.none_selected_if_apart(branch, shape)
     }
 
-    next = pending.pop() else return (found, none)
-    removed = next.removed
-    node = next.node
+    branch = pending.pop() else return (found, none)
   }
 }
 
 // An edge can't run through a single cell, so this leaf has only a few points.
-fn count_on_edge<n>(leaf: Node<n>, removed: [Int], shape: any Shape<n>) -> Int {
-  spec is_ready = leaf.halves() is none and removals.fit(removed, leaf.first, leaf.end())
+fn count_on_edge<n>(branch: Branch<n>, shape: any Shape<n>) -> Int {
+  spec is_ready = branch.node.halves() is none
 
-  claim if is_ready { result == selected(leaf, removed, shape).size }
+  claim if is_ready { result == selected(branch, shape).size }
 
+  Branch { node: leaf, removed } = branch
   var found = 0
   for number in leaf.first..leaf.end() {
     invariant if is_ready {
@@ -125,8 +111,8 @@ spec fn is_inside<n>(node: Node<n>, root: Node<n>) -> Bool {
   }
 }
 
-// The numbers that are selected in some parts, with the last part's first.
-spec fn selected_in<n>(parts: [Part<n>], shape: any Shape<n>) -> [Int] {
-  top = parts.last() else return []
-  selected(top.node, top.removed, shape) + selected_in(parts[..parts.size - 1], shape)
+// The numbers that are selected in some branches, with the last one's first.
+spec fn selected_in<n>(branches: [Branch<n>], shape: any Shape<n>) -> [Int] {
+  top = branches.last() else return []
+  selected(top, shape) + selected_in(branches[..branches.size - 1], shape)
 }

@@ -1,11 +1,13 @@
 // Lists the points in a shape, working each one out only when it's asked for.
 
+import ./branch { Branch }
 import ./node { Halves, Node, Point, nodes_in }
 import ./removals
 import ./selection { is_selected }
 import ./shape { Shape }
 
-// A node's points from the number `first` on.
+// A node's points from the number `first` on. It isn't a `Branch`, since a listing skips removed
+// numbers by searching one list for the whole tree, and has no need to divide that.
 type Stretch<n> { node: Node<n>, first: Int }
   claim @node.first <= @first
 
@@ -18,13 +20,16 @@ pub type Listing<n, S: Shape<n>> {
 }
   claim removals.fit(@removed, 0, Int.max_value())
 
-pub fn start<n, S: Shape<n>>(root: Node<n>, removed: [Int], shape: S, first: Int) -> Listing<n, S> {
-  from removed
-  proved require removals.fit(removed, 0, Int.max_value())
+pub fn start<n, S: Shape<n>>(take root: Branch<n>, shape: S, first: Int) -> Listing<n, S> {
+  from root
 
-  claim result.remaining() == points_from(root, removed, shape, max(first, root.first))
+  spec whole = old root
 
-  Listing { shape, removed, pending: [Stretch { node: root, first: max(first, root.first) }] }
+  claim result.remaining()
+    == points_from(whole.node, whole.removed, shape, max(first, whole.node.first))
+
+  Branch { node, removed } = root
+  Listing { shape, removed, pending: [Stretch { node, first: max(first, node.first) }] }
 }
 
 pub Listing<n, S> is Iterator {

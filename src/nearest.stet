@@ -18,49 +18,47 @@ pub Rank is Ordered
 
 data Candidate<n> { rank: Rank, position: [Int; n] }
 
-// A node that's still to be searched, with the numbers that were removed from it and no others.
-// None of its points is nearer to the target than `least`.
-type Part<n> { node: Node<n>, removed: [Int], least: Distance }
-  claim removals.fit(@removed, @node.first, @node.end())
+// A branch that's still to be searched. None of its points is nearer to the target than `least`.
+type Lead<n> { branch: Branch<n>, least: Distance }
 
 // The heap has the best points so far, with the worst of them on top.
 type Search<n> { target: [Int; n], limit: Int, best: Heap<Candidate<n>> }
 
-pub fn find<n>(branch: Branch<n>, target: [Int; n], limit: Int) -> List<Point<n>> {
+pub fn find<n>(root: Branch<n>, target: [Int; n], limit: Int) -> List<Point<n>> {
   require limit >= 0
 
-  spec root = branch.node
-  spec removed = branch.removed
+  spec node = root.node
+  spec removed = root.removed
 
   claim result.size <= limit and every point in result {
-    is_kept(root, removed, point.number) and point.position == root.position_of(point.number)
+    is_kept(node, removed, point.number) and point.position == node.position_of(point.number)
   }
 
   claim every later in 0..result.size {
     every earlier in 0..later {
-      precedes(root, target, result[earlier].number, result[later].number)
+      precedes(node, target, result[earlier].number, result[later].number)
     }
   }
 
-  claim every number in root.first..root.end() {
+  claim every number in node.first..node.end() {
     removed.has(number)
       or (any point in result { point.number == number })
       or (result.size == limit
-        and every point in result { precedes(root, target, point.number, number) })
+        and every point in result { precedes(node, target, point.number, number) })
   }
 
   if limit == 0 { return [] }
 
   var search = Search { target, limit, best: Heap() }
-  search.visit(branch)
-  prove every number in root.first..root.end() {
-    removed.has(number) or search.has_settled(rank_of(root, target, number))
+  search.visit(root)
+  prove every number in node.first..node.end() {
+    removed.has(number) or search.has_settled(rank_of(node, target, number))
   } by {
-    prove removed.has(number) or candidate_of(root, target, number).is_from(root, removed, target)
+    prove removed.has(number) or candidate_of(node, target, number).is_from(node, removed, target)
   }
 
   ranked = search.best.unordered().sorted_by(candidate => candidate.rank)
-  prove every candidate in ranked { candidate.is_from(root, removed, target) }
+  prove every candidate in ranked { candidate.is_from(node, removed, target) }
 
   ranked.map(candidate => Point { number: candidate.rank.number, position: candidate.position })
 }
@@ -82,8 +80,8 @@ fn Search.visit(edit self, root: Branch<n>) {
   claim terminates
 
   least = least_distance(root.node, @target)
-  var passed: List<Part<n>> = [Part { node: root.node, removed: root.removed, least }]
-  var waiting = Heap<Part<n>>()
+  var passed: List<Lead<n>> = [Lead { branch: root, least }]
+  var waiting = Heap<Lead<n>>()
   loop {
     invariant @target == old @target
     invariant are_measured(passed, @target) and are_measured(waiting.items(), @target)
@@ -106,8 +104,9 @@ fn Search.visit(edit self, root: Branch<n>) {
 
     spec to_search = nodes_among(passed) + nodes_among(waiting.items())
     has_waited = passed.is_empty()
-    part = passed.pop() else waiting.pop(is_sooner) else return
-    prove nodes_among(passed) + nodes_among(waiting.items()) + nodes_in(part.node) == to_search
+    lead = passed.pop() else waiting.pop(is_sooner) else return
+    prove nodes_among(passed) + nodes_among(waiting.items()) + nodes_in(lead.branch.node)
+      == to_search
     prove if is_ready {
       every candidate: Candidate<n> {
         @accounts_for(
@@ -115,25 +114,27 @@ fn Search.visit(edit self, root: Branch<n>) {
           candidate.is_from(root.node, root.removed, @target),
           times_in(passed, candidate, @target)
             + times_in(waiting.items(), candidate, @target)
-            + Int(part.has(candidate, @target)),
+            + Int(lead.has(candidate, @target)),
         )
       }
     }
 
     prove every best in @best.items() {
-      if is_ready { not is_kept(part.node, part.removed, best.rank.number) }
+      if is_ready {
+        not is_kept(lead.branch.node, lead.branch.removed, best.rank.number)
+      }
     } by {
-      prove if is_kept(part.node, part.removed, best.rank.number) {
-        part.has(candidate_of(part.node, @target, best.rank.number), @target)
+      prove if is_kept(lead.branch.node, lead.branch.removed, best.rank.number) {
+        lead.has(candidate_of(lead.branch.node, @target, best.rank.number), @target)
       }
     }
 
-    prove if is_ready { @is_ready_for(part) }
-    if not @wants_any(part) { continue }
-    if has_waited or part.node.count <= most_at_once(waiting.size) {
-      @descend(part, edit passed)
+    prove if is_ready { @is_ready_for(lead) }
+    if not @wants_any(lead) { continue }
+    if has_waited or lead.branch.node.count <= most_at_once(waiting.size) {
+      @descend(lead, edit passed)
     } else {
-      waiting.push(part, is_sooner)
+      waiting.push(lead, is_sooner)
     }
   }
 }
@@ -146,7 +147,7 @@ fn most_at_once(waiting: Size) -> Int {
 
 // Follows the nearer halves down to a leaf, and adds the halves that it passes to a list. It stops
 // early if they get any farther away, since another node may then be nearer.
-fn Search.descend(edit self, take start: Part<n>, edit passed: List<Part<n>>) {
+fn Search.descend(edit self, take start: Lead<n>, edit passed: List<Lead<n>>) {
   spec is_ready = (old self).is_ready_for(old start)
 
   claim @target == old @target
@@ -159,7 +160,7 @@ fn Search.descend(edit self, take start: Part<n>, edit passed: List<Part<n>>) {
     }
   }
 
-  // Each of the part's points is either passed or settled, and no other point is passed.
+  // Each of the lead's points is either passed or settled, and no other point is passed.
   claim if is_ready {
     every candidate: Candidate<n> {
       added = times_in(passed, candidate, @target) - times_in(old passed, candidate, @target)
@@ -169,14 +170,14 @@ fn Search.descend(edit self, take start: Part<n>, edit passed: List<Part<n>>) {
   }
 
   claim if are_measured(old passed, @target) { are_measured(passed, @target) }
-  claim nodes_among(passed) < nodes_among(old passed) + nodes_in((old start).node)
+  claim nodes_among(passed) < nodes_among(old passed) + nodes_in((old start).branch.node)
 
-  var part = start
-  while @wants_any(part) {
+  var lead = start
+  while @wants_any(lead) {
     invariant identical(self, old self)
-    invariant if is_ready { @is_ready_for(part) }
+    invariant if is_ready { @is_ready_for(lead) }
     invariant every candidate: Candidate<n> {
-      times_in(passed, candidate, @target) + Int(part.has(candidate, @target))
+      times_in(passed, candidate, @target) + Int(lead.has(candidate, @target))
         == times_in(old passed, candidate, @target) + Int((old start).has(candidate, @target))
     }
 
@@ -184,30 +185,29 @@ fn Search.descend(edit self, take start: Part<n>, edit passed: List<Part<n>>) {
       times_in(passed, candidate, @target) >= times_in(old passed, candidate, @target)
     }
 
-    invariant nodes_among(passed) + nodes_in(part.node)
-      <= nodes_among(old passed) + nodes_in((old start).node)
-    decreases nodes_in(part.node)
+    invariant nodes_among(passed) + nodes_in(lead.branch.node)
+      <= nodes_among(old passed) + nodes_in((old start).branch.node)
+    decreases nodes_in(lead.branch.node)
 
-    halves = part.node.halves() else return @offer_leaf(part)
-    least = part.least
-    (nearer, farther) = part.split(halves, @target)
+    halves = lead.branch.node.halves() else return @offer_leaf(lead)
+    least = lead.least
+    (nearer, farther) = lead.split(halves, @target)
     passed.push(farther)
     if least < nearer.least { return passed.push(nearer) }
-    part = nearer
+    lead = nearer
   }
 }
 
-// Returns the parts for its node's halves, with the nearer first.
-inline fn Part.split(take self, take halves: Halves<n>, target: [Int; n]) -> (Part<n>, Part<n>) {
+// Returns the leads for its node's halves, with the nearer first.
+inline fn Lead.split(take self, take halves: Halves<n>, target: [Int; n]) -> (Lead<n>, Lead<n>) {
   from self
-  require halves.lower.first == @node.first, halves.upper.first == halves.lower.end()
-  require halves.upper.end() == @node.end()
 
-  middle = removals.count_before(@removed, halves.upper.first)
   to_lower = least_distance(halves.lower, target)
   to_upper = least_distance(halves.upper, target)
-  lower = Part { node: halves.lower, removed: @removed[..middle], least: to_lower }
-  upper = Part { node: halves.upper, removed: @removed[middle..], least: to_upper }
+  var lower_branch = @branch
+  upper_branch = lower_branch.split_off(halves)
+  lower = Lead { branch: lower_branch, least: to_lower }
+  upper = Lead { branch: upper_branch, least: to_upper }
   if to_upper < to_lower { (upper, lower) } else { (lower, upper) }
 }
 
@@ -217,29 +217,29 @@ fn least_distance<n>(node: Node<n>, target: [Int; n]) -> Distance {
   if node.count == 0 { Distance { high: 0, low: 0 } } else { distance.to_box(node.bounds, target) }
 }
 
-// None of a part's points ranks ahead of this.
-fn Part.earliest(self) -> Rank { Rank { distance: @least, number: @node.first } }
+// None of a lead's points ranks ahead of this.
+fn Lead.earliest(self) -> Rank { Rank { distance: @least, number: @branch.node.first } }
 
-fn is_sooner<n>(one: Part<n>, other: Part<n>) -> Bool { one.earliest() < other.earliest() }
+fn is_sooner<n>(one: Lead<n>, other: Lead<n>) -> Bool { one.earliest() < other.earliest() }
 
-// Whether a part could have a point that would be among the best so far.
-fn Search.wants_any(self, part: Part<n>) -> Bool {
-  claim if @is_ready_for(part) and not result {
+// Whether a lead could have a point that would be among the best so far.
+fn Search.wants_any(self, lead: Lead<n>) -> Bool {
+  claim if @is_ready_for(lead) and not result {
     every candidate: Candidate<n> {
-      if part.has(candidate, @target) { @has_settled(candidate.rank) }
+      if lead.has(candidate, @target) { @has_settled(candidate.rank) }
     }
   }
 
-  if part.node.count == part.removed.size {
-    proof selection.all_removed(part.node, part.removed)
+  if lead.branch.remaining() == 0 {
+    proof selection.all_removed(lead.branch)
     return false
   }
 
-  @wants(part.earliest())
+  @wants(lead.earliest())
 }
 
-fn Search.offer_leaf(edit self, leaf: Part<n>) {
-  spec is_ready = (old self).is_ready_for(leaf) and leaf.node.halves() is none
+fn Search.offer_leaf(edit self, leaf: Lead<n>) {
+  spec is_ready = (old self).is_ready_for(leaf) and leaf.branch.node.halves() is none
 
   claim @target == old @target
   claim if is_ready { @continues(old self) }
@@ -255,7 +255,7 @@ fn Search.offer_leaf(edit self, leaf: Part<n>) {
     }
   }
 
-  Part { node, removed, least } = leaf
+  Branch { node, removed } = leaf.branch
   var number = removals.next_kept(removed, node.first)
   while number < node.end() {
     invariant node.first <= number and not removed.has(number)
@@ -276,7 +276,7 @@ fn Search.offer_leaf(edit self, leaf: Part<n>) {
     decreases node.end() - number
 
     // A single cell may hold too many points to step through, but they all tie.
-    if not @wants(Rank { distance: least, number }) { break }
+    if not @wants(Rank { distance: leaf.least, number }) { break }
     position = node.point(number).position
     @offer(Candidate {
       rank: Rank { distance: distance.between(position, @target), number },
@@ -385,20 +385,22 @@ spec fn Search.continues(self, earlier: Search<n>) -> Bool {
   }
 }
 
-spec fn Part.has(self, candidate: Candidate<n>, target: [Int; n]) -> Bool {
-  candidate.is_from(@node, @removed, target)
+spec fn Lead.has(self, candidate: Candidate<n>, target: [Int; n]) -> Bool {
+  candidate.is_from(@branch.node, @branch.removed, target)
 }
 
-// How many of the parts have this candidate.
-spec fn times_in<n>(parts: [Part<n>], candidate: Candidate<n>, target: [Int; n]) -> Int {
-  parts.count(part => part.has(candidate, target))
+// How many of the leads have this candidate.
+spec fn times_in<n>(leads: [Lead<n>], candidate: Candidate<n>, target: [Int; n]) -> Int {
+  leads.count(lead => lead.has(candidate, target))
 }
 
-// Whether a part's distance is from this search's target, and none of its points has been offered.
-spec fn Search.is_ready_for(self, part: Part<n>) -> Bool {
+// Whether a lead's distance is from this search's target, and none of its points has been offered.
+spec fn Search.is_ready_for(self, lead: Lead<n>) -> Bool {
   @is_valid()
-    and part.least == least_distance(part.node, @target)
-    and every best in @best.items() { not is_kept(part.node, part.removed, best.rank.number) }
+    and lead.least == least_distance(lead.branch.node, @target)
+    and every best in @best.items() {
+      not is_kept(lead.branch.node, lead.branch.removed, best.rank.number)
+    }
 }
 
 // Whether a point that's left is settled or is to come just once, and any other isn't to come.
@@ -410,13 +412,13 @@ spec fn Search.accounts_for(self, candidate: Candidate<n>, is_left: Bool, to_com
   }
 }
 
-// Whether each part's distance is from this target.
-spec fn are_measured<n>(parts: [Part<n>], target: [Int; n]) -> Bool {
-  every part in parts { part.least == least_distance(part.node, target) }
+// Whether each lead's distance is from this target.
+spec fn are_measured<n>(leads: [Lead<n>], target: [Int; n]) -> Bool {
+  every lead in leads { lead.least == least_distance(lead.branch.node, target) }
 }
 
-spec fn nodes_among<n>(parts: [Part<n>]) -> Int {
+spec fn nodes_among<n>(leads: [Lead<n>]) -> Int {
   claim result >= 0
 
-  parts.sum(part => nodes_in(part.node))
+  leads.sum(lead => nodes_in(lead.branch.node))
 }

@@ -7,8 +7,9 @@ import ./nearest { Rank, is_kept }
 import ./node { Node, Point, nodes_in }
 import ./removals
 
-// Those of a node's points that rank no earlier than `from`.
-type Part<n> { node: Node<n>, from: Rank }
+// Those of a node's points that rank no earlier than `from`. It doesn't hold a `Branch`, since
+// millions may be waiting, and they're smaller if they all use the one list of removals.
+type Tail<n> { node: Node<n>, from: Rank }
   claim @node.count > 0
 
 // An iterator over points, with the nearest to its target first.
@@ -16,33 +17,33 @@ pub type Outward<n> {
   pub readonly target: [Int; n],
   removed: [Int],
   // What's still to be given, with the earliest rank on top.
-  pending: Heap<Part<n>>,
+  pending: Heap<Tail<n>>,
 }
   claim removals.fit(@removed, 0, Int.max_value())
   claim is_heap(@pending.items(), is_sooner)
 
 // Starts with the nearest point, or with the one that follows the point numbered `after`.
-pub fn start<n>(branch: Branch<n>, target: [Int; n], after: Int?) -> Outward<n> {
-  spec whole = branch.node
+pub fn start<n>(take root: Branch<n>, target: [Int; n], after: Int?) -> Outward<n> {
+  spec whole = old root
 
   claim result.target == target
   claim every point: Point<n> {
     result.times_to_come(point) == Int(
-      is_left(whole, branch.removed, point)
+      is_left(whole.node, whole.removed, point)
         and if after is some(number) {
-          whole.first <= number < whole.end()
-            and nearest.precedes(whole, target, number, point.number)
+          whole.node.first <= number < whole.node.end()
+            and nearest.precedes(whole.node, target, number, point.number)
         }
     )
   }
 
-  Branch { node: root, removed } = branch
+  Branch { node, removed } = root
   var outward = Outward { target, removed, pending: Heap() }
   if after is not some(number) {
-    outward.add(root, Rank { distance: Distance { high: 0, low: 0 }, number: 0 })
-  } else if root.first <= number < root.end() {
-    reached = distance.between(root.locate(number), target)
-    outward.add(root, Rank { distance: reached, number: number + 1 })
+    outward.add(node, Rank { distance: Distance { high: 0, low: 0 }, number: 0 })
+  } else if node.first <= number < node.end() {
+    reached = distance.between(node.locate(number), target)
+    outward.add(node, Rank { distance: reached, number: number + 1 })
   }
 
   outward
@@ -70,9 +71,9 @@ pub Outward<n> is Iterator {
     loop {
       invariant is_heap(@pending.items(), is_sooner)
       invariant every other: Point<n> { @times_to_come(other) == (old self).times_to_come(other) }
-      decreases @pending.items().sum(part => part.steps(@removed, @target))
+      decreases @pending.items().sum(tail => tail.steps(@removed, @target))
 
-      Part { node, from } = try @pending.pop(is_sooner)
+      Tail { node, from } = try @pending.pop(is_sooner)
       prove every other: Point<n> {
         @times_to_come(other) + Int(is_among(node, from, other, @removed, @target))
           == (old self).times_to_come(other)
@@ -94,7 +95,7 @@ pub Outward<n> is Iterator {
         continue
       }
 
-      // A leaf waits as one part, and not as a part for each point, which saves much memory.
+      // A leaf waits as one tail, and not as a tail for each point, which saves much memory.
       found = @point_at(node, from)
       prove if is_exact(node, from, @removed, @target) { found is not none }
 
@@ -105,9 +106,9 @@ pub Outward<n> is Iterator {
             == Int(is_among(node, later, other, @removed, @target)) + Int(found == other)
         }
 
-        @pending.push(Part { node, from: later }, is_sooner)
-        prove @pending.items().sum(part => part.steps(@removed, @target))
-          == others.sum(part => part.steps(@removed, @target)) + 1
+        @pending.push(Tail { node, from: later }, is_sooner)
+        prove @pending.items().sum(tail => tail.steps(@removed, @target))
+          == others.sum(tail => tail.steps(@removed, @target)) + 1
       }
 
       prove every other: Point<n> {
@@ -127,21 +128,21 @@ fn Outward.add(edit self, take node: Node<n>, from: Rank) {
       == (old self).times_to_come(point) + Int(is_among(old node, from, point, @removed, @target))
   }
 
-  claim @pending.items().sum(part => part.steps(@removed, @target))
-    <= (old @pending).items().sum(part => part.steps(@removed, @target)) + 2 * nodes_in(old node)
+  claim @pending.items().sum(tail => tail.steps(@removed, @target))
+    <= (old @pending).items().sum(tail => tail.steps(@removed, @target)) + 2 * nodes_in(old node)
 
   number = removals.next_kept(@removed, node.first)
   if number >= node.end() { return }
 
   earliest = Rank { distance: distance.to_box(node.bounds, @target), number }
   if from <= earliest {
-    @pending.push(Part { node, from: earliest }, is_sooner)
+    @pending.push(Tail { node, from: earliest }, is_sooner)
     return
   }
 
   // This is how a search that resumes passes over what's inside its circle.
   latest = Rank { distance: distance.across_box(node.bounds, @target), number: node.end() - 1 }
-  if from <= latest { @pending.push(Part { node, from }, is_sooner) }
+  if from <= latest { @pending.push(Tail { node, from }, is_sooner) }
 }
 
 // Returns the point of a leaf that has just this rank, if there is one.
@@ -208,7 +209,7 @@ fn Outward.first_after(self, leaf: Node<n>, after: Rank) -> Rank? {
   best
 }
 
-fn is_sooner<n>(one: Part<n>, other: Part<n>) -> Bool { one.from < other.from }
+fn is_sooner<n>(one: Tail<n>, other: Tail<n>) -> Bool { one.from < other.from }
 
 // The claims are written in terms of these definitions, which are never compiled.
 
@@ -216,7 +217,7 @@ fn is_sooner<n>(one: Part<n>, other: Part<n>) -> Bool { one.from < other.from }
 pub spec fn Outward.times_to_come(self, point: Point<n>) -> Int {
   claim result >= 0
 
-  @pending.items().count(part => is_among(part.node, part.from, point, @removed, @target))
+  @pending.items().count(tail => is_among(tail.node, tail.from, point, @removed, @target))
 }
 
 // Whether one point is nearer to the target than another, or is as near and has a lower number.
@@ -251,9 +252,9 @@ spec fn is_exact<n>(node: Node<n>, rank: Rank, removed: [Int], target: [Int; n])
     and rank.distance == distance.between(node.position_of(rank.number), target)
 }
 
-// The most times that a part's nodes could be opened before one gives a point. A leaf is opened
+// The most times that a tail's nodes could be opened before one gives a point. A leaf is opened
 // again only once its rank is exact.
-spec fn Part.steps(self, removed: [Int], target: [Int; n]) -> Int {
+spec fn Tail.steps(self, removed: [Int], target: [Int; n]) -> Int {
   claim result > 0
 
   2 * nodes_in(@node) - Int(is_exact(@node, @from, removed, target))

@@ -1,7 +1,8 @@
 // Defines which points a shape selects, by looking at every number in turn. Counting, listing and
 // indexing are each proved to agree with this. Nothing here is compiled.
 
-import ./node { Halves, Node }
+import ./branch { Branch }
+import ./node { Node }
 import ./removals
 import ./shape { Shape }
 
@@ -14,23 +15,28 @@ pub spec fn is_selected<n>(
   shape.has(node.position_of(number)) and not removed.has(number)
 }
 
-// The numbers of a node's points that are in the shape and haven't been removed, in order.
-pub spec fn selected<n>(node: Node<n>, removed: [Int], shape: any Shape<n>) -> [Int] {
-  range_list(node.first, node.end()).filter(number => is_selected(node, removed, shape, number))
+// The numbers of a branch's points that are in the shape and haven't been removed, in order.
+pub spec fn selected<n>(branch: Branch<n>, shape: any Shape<n>) -> [Int] {
+  range_list(branch.node.first, branch.node.end())
+    .filter(number => is_selected(branch.node, branch.removed, shape, number))
 }
 
-pub proof fn none_selected_if_apart<n>(node: Node<n>, removed: [Int], shape: any Shape<n>) {
-  require not shape.may_overlap(node.bounds)
-
-  claim selected(node, removed, shape).size == 0
+// How many of those are below `end`.
+pub spec fn selected_below<n>(branch: Branch<n>, shape: any Shape<n>, end: Int) -> Int {
+  range_list(branch.node.first, end)
+    .count(number => is_selected(branch.node, branch.removed, shape, number))
 }
 
-pub proof fn all_if_covered<n>(node: Node<n>, removed: [Int], shape: any Shape<n>) {
-  require shape.covers(node.bounds), removals.fit(removed, node.first, node.end())
+pub proof fn none_selected_if_apart<n>(branch: Branch<n>, shape: any Shape<n>) {
+  claim if not shape.may_overlap(branch.node.bounds) { selected(branch, shape).size == 0 }
+}
 
-  claim selected(node, removed, shape).size == node.count - removed.size
+pub proof fn all_if_covered<n>(branch: Branch<n>, shape: any Shape<n>) {
+  require shape.covers(branch.node.bounds)
 
-  covered_below(node, removed, shape, node.end(), removed.size)
+  claim selected(branch, shape).size == branch.remaining()
+
+  covered_below(branch, shape, branch.node.end(), branch.removed.size)
 }
 
 // The points that are selected below `end` are those in the shape, less the removed ones in the
@@ -54,52 +60,37 @@ pub proof fn less_the_removed<n>(node: Node<n>, removed: [Int], shape: any Shape
 }
 
 pub proof fn selected_by_halves<n>(
-  node: Node<n>,
-  halves: Halves<n>,
-  removed: [Int],
-  middle: Int,
+  whole: Branch<n>,
+  lower: Branch<n>,
+  upper: Branch<n>,
   shape: any Shape<n>,
 ) {
-  require node.halves() is some(actual) and identical(actual, halves)
-  require removals.fit(removed, node.first, node.end()), 0 <= middle <= removed.size
-  require every at, number in removed { (at < middle) == (number < halves.upper.first) }
+  require whole.splits_into(lower, upper)
 
-  claim removals.fit(removed[..middle], halves.lower.first, halves.upper.first)
-  claim removals.fit(removed[middle..], halves.upper.first, node.end())
-  claim selected(node, removed, shape)
-    == selected(halves.lower, removed[..middle], shape)
-      + selected(halves.upper, removed[middle..], shape)
+  claim selected(whole, shape) == selected(lower, shape) + selected(upper, shape)
 
-  lower = range_list(node.first, halves.upper.first)
-  upper = range_list(halves.upper.first, node.end())
-  range_list_join(node.first, halves.upper.first, node.end())
+  range_list_join(whole.node.first, upper.node.first, whole.node.end())
   filter_same(
-    lower,
-    number => is_selected(node, removed, shape, number),
-    number => is_selected(halves.lower, removed[..middle], shape, number),
+    range_list(lower.node.first, lower.node.end()),
+    number => is_selected(whole.node, whole.removed, shape, number),
+    number => is_selected(lower.node, lower.removed, shape, number),
   )
   filter_same(
-    upper,
-    number => is_selected(node, removed, shape, number),
-    number => is_selected(halves.upper, removed[middle..], shape, number),
+    range_list(upper.node.first, upper.node.end()),
+    number => is_selected(whole.node, whole.removed, shape, number),
+    number => is_selected(upper.node, upper.removed, shape, number),
   )
 }
 
-// In a covered node, all that's missing below `end` is the removed numbers there.
-pub proof fn covered_below<n>(
-  node: Node<n>,
-  removed: [Int],
-  shape: any Shape<n>,
-  end: Int,
-  skipped: Int,
-) {
-  require shape.covers(node.bounds), removals.fit(removed, node.first, node.end())
-  require node.first <= end <= node.end(), 0 <= skipped <= removed.size
-  require every at, number in removed { (at < skipped) == (number < end) }
+// In a covered branch, all that's missing below `end` is the removed numbers there.
+pub proof fn covered_below<n>(branch: Branch<n>, shape: any Shape<n>, end: Int, skipped: Int) {
+  require shape.covers(branch.node.bounds)
+  require branch.node.first <= end <= branch.node.end(), 0 <= skipped <= branch.removed.size
+  require every at, number in branch.removed { (at < skipped) == (number < end) }
 
-  claim range_list(node.first, end).count(number => is_selected(node, removed, shape, number))
-    == end - node.first - skipped
+  claim selected_below(branch, shape, end) == end - branch.node.first - skipped
 
+  Branch { node, removed } = branch
   less_the_removed(node, removed[..skipped], shape, end)
   prove every number in node.first..end { shape.has(node.position_of(number)) }
   prove removed[..skipped].count(number => shape.has(node.position_of(number))) == skipped
@@ -111,29 +102,26 @@ pub proof fn covered_below<n>(
 }
 
 // A selected point's index is the count of those that are selected below it.
-pub proof fn index_of<n>(node: Node<n>, removed: [Int], shape: any Shape<n>, number: Int) {
-  require node.first <= number < node.end(), is_selected(node, removed, shape, number)
+pub proof fn index_of<n>(branch: Branch<n>, shape: any Shape<n>, number: Int) {
+  require branch.node.first <= number < branch.node.end()
+  require is_selected(branch.node, branch.removed, shape, number)
 
-  spec index =
-    range_list(node.first, number).count(other => is_selected(node, removed, shape, other))
+  spec index = selected_below(branch, shape, number)
 
-  claim index < selected(node, removed, shape).size
-    and selected(node, removed, shape)[index] == number
+  claim index < selected(branch, shape).size and selected(branch, shape)[index] == number
 
-  end = node.end()
-  range_list_join(node.first, number + 1, end)
+  range_list_join(branch.node.first, number + 1, branch.node.end())
 }
 
-// If as many numbers have been removed as a node has, that's all of them.
-pub proof fn all_removed<n>(node: Node<n>, removed: [Int]) {
-  require removals.fit(removed, node.first, node.end()), removed.size == node.count
+// If as many numbers have been removed as a branch has, that's all of them.
+pub proof fn all_removed<n>(branch: Branch<n>) {
+  require branch.remaining() == 0
 
-  claim every number in node.first..node.end() { removed.has(number) }
+  claim every number in branch.node.first..branch.node.end() { branch.removed.has(number) }
 
-  all_if_covered(node, removed, node.bounds)
+  Branch { node, removed } = branch
+  all_if_covered(branch, node.bounds)
   prove every number in node.first..node.end() { removed.has(number) } by {
-    if is_selected(node, removed, node.bounds, number) {
-      index_of(node, removed, node.bounds, number)
-    }
+    if is_selected(node, removed, node.bounds, number) { index_of(branch, node.bounds, number) }
   }
 }
