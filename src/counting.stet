@@ -1,4 +1,7 @@
 // Counts the points in a shape, descending only into the nodes that its edges run through.
+//
+// That divides the shape's points into pieces, in order of number. A piece is a branch that the
+// shape covers, or a leaf on its edge, so it can be counted without descending any further.
 
 import ./branch { Branch }
 import ./node { Node, nodes_in }
@@ -6,113 +9,125 @@ import ./selection { selected }
 import ./shape { Shape }
 
 pub fn count<n>(take root: Branch<n>, shape: any Shape<n>) -> Int {
-  claim result == selected(old root, shape).size
+  spec total = selected(old root, shape).size
+
+  claim result == total
   claim terminates
 
-  count_up_to(root, shape, Int.max_value()).0
+  proof selection.none_selected_if_apart(root, shape)
+  if not shape.may_overlap(root.node.bounds) { return 0 }
+
+  var found = 0, branch = root, later = List<Branch<n>>()
+  loop {
+    invariant found >= 0 and found + selected_from(branch, later, shape).size == total
+    decreases nodes_from(branch, later)
+
+    found += count_first_piece(edit branch, edit later, shape)
+    branch = later.pop() else return found
+  }
 }
 
-// Counts in order of number. If a leaf would take the count past `most`, it stops there, and
-// returns that leaf with the count before it.
-pub fn count_up_to<n>(take root: Branch<n>, shape: any Shape<n>, most: Int) -> (Int, Branch<n>?) {
-  from root
-  require most >= 0
-
-  spec numbers = selected(old root, shape)
-
-  claim 0 <= result.0 <= most
-  claim if result.1 is some(leaf) {
-    leaf.node.halves() is none
-      and is_inside(leaf.node, (old root).node)
-      and most < result.0 + selected(leaf, shape).size <= numbers.size
-      and selected(leaf, shape)[most - result.0] == numbers[most]
-  } else {
-    result.0 == numbers.size
+// Narrows a branch to its first piece, and returns how many of the shape's points are in that. The
+// rest of the branch goes on `later`, with the lowest numbers last. It returns 0 if it comes to a
+// node where the shape misses both halves.
+//
+// A half is only entered or put on `later` if the shape may overlap it. Check the same of the root,
+// or this could step through all the points of a crowded cell.
+pub inline fn count_first_piece<n>(
+  edit branch: Branch<n>,
+  edit later: List<Branch<n>>,
+  shape: any Shape<n>,
+) -> Int {
+  claim result == selected(branch, shape).size
+  claim result == 0 or shape.covers(branch.node.bounds) or branch.node.halves() is none
+  claim selected_from(branch, later, shape) == selected_from(old branch, old later, shape)
+  claim nodes_from(branch, later) <= nodes_from(old branch, old later)
+  claim every root: Node<n> {
+    if are_inside(old branch, old later, root) { are_inside(branch, later, root) }
   }
 
-  var found = 0, branch = root, pending = List<Branch<n>>()
-  loop {
-    invariant is_inside(branch.node, (old root).node)
-    invariant every later in pending { is_inside(later.node, (old root).node) }
-    invariant 0 <= found <= most and found <= numbers.size
-    invariant numbers[found..] == selected(branch, shape) + selected_in(pending, shape)
-    decreases nodes_in(branch.node) + pending.sum(later => nodes_in(later.node))
-
-    if shape.may_overlap(branch.node.bounds) {
-      is_covered = shape.covers(branch.node.bounds)
-      left = branch.remaining()
-      prove if is_covered { selected(branch, shape).size == left } by {
-        selection.all_if_covered(branch, shape)
-      }
-
-      if is_covered and left <= most - found {
-        found += left
-      } else if branch.node.halves() is some(halves) {
-        spec whole = branch
-        upper = branch.split_off(halves)
-        proof selection.selected_by_halves(whole, branch, upper, shape)
-        proof selection.none_selected_if_apart(branch, shape)
-        proof selection.none_selected_if_apart(upper, shape)
-        if not shape.may_overlap(branch.node.bounds) {
-          branch.become(upper)
-        } else if shape.may_overlap(upper.node.bounds) {
-          pending.push(upper)
-        }
-
-        continue
-      } else {
-        in_leaf = if is_covered { left } else { count_on_edge(branch, shape) }
-        if in_leaf > most - found { return (found, branch) }
-        found += in_leaf
-      }
-    } else {
-      proof selection.none_selected_if_apart(branch, shape)
+  while not shape.covers(branch.node.bounds) {
+    invariant selected_from(branch, later, shape) == selected_from(old branch, old later, shape)
+    invariant nodes_from(branch, later) <= nodes_from(old branch, old later)
+    invariant every root: Node<n> {
+      if are_inside(old branch, old later, root) { are_inside(branch, later, root) }
     }
 
-    branch = pending.pop() else return (found, none)
+    decreases nodes_in(branch.node)
+
+    halves = branch.node.halves() else return count_on_edge(branch, shape)
+    spec whole = branch
+    upper = branch.split_off(halves)
+    proof selection.selected_by_halves(whole, branch, upper, shape)
+    proof selection.none_selected_if_apart(branch, shape)
+    proof selection.none_selected_if_apart(upper, shape)
+    match (shape.may_overlap(branch.node.bounds), shape.may_overlap(upper.node.bounds)) {
+      (true, true) => later.push(upper)
+      (true, false) => {}
+      (false, true) => branch.become(upper)
+      (false, false) => return 0
+    }
   }
+
+  proof selection.all_if_covered(branch, shape)
+  branch.remaining()
 }
 
 // An edge can't run through a single cell, so this leaf has only a few points.
-fn count_on_edge<n>(branch: Branch<n>, shape: any Shape<n>) -> Int {
-  spec is_ready = branch.node.halves() is none
+fn count_on_edge<n>(leaf: Branch<n>, shape: any Shape<n>) -> Int {
+  spec is_leaf = leaf.node.halves() is none
 
-  claim if is_ready { result == selected(branch, shape).size }
+  claim if is_leaf { result == selected(leaf, shape).size }
 
-  Branch { node: leaf, removed } = branch
+  Branch { node, removed } = leaf
   var found = 0
-  for number in leaf.first..leaf.end() {
-    invariant if is_ready {
-      found == range_list(leaf.first, number).count(other => shape.has(leaf.position_of(other)))
+  for number in node.first..node.end() {
+    invariant if is_leaf {
+      found == range_list(node.first, number).count(other => shape.has(node.position_of(other)))
     }
 
-    found += Int(shape.has_point(leaf, number))
+    found += Int(shape.has_point(node, number))
   }
 
-  spec in_box = found
+  spec in_shape = found
   for at, number in removed {
-    invariant if is_ready {
-      found == in_box - removed[..at].count(other => shape.has(leaf.position_of(other)))
+    invariant if is_leaf {
+      found == in_shape - removed[..at].count(other => shape.has(node.position_of(other)))
     }
 
-    found -= Int(shape.has_point(leaf, number))
+    found -= Int(shape.has_point(node, number))
   }
 
-  proof if is_ready { selection.less_the_removed(leaf, removed, shape, leaf.end()) }
+  proof if is_leaf { selection.less_the_removed(node, removed, shape, node.end()) }
   found
 }
 
 // The claims are written in terms of these definitions, which are never compiled.
 
-// Whether each of a node's points is one of the root's, at the same position.
-spec fn is_inside<n>(node: Node<n>, root: Node<n>) -> Bool {
-  root.first <= node.first and node.end() <= root.end() and every number in node.first..node.end() {
-    node.position_of(number) == root.position_of(number)
-  }
+// The numbers that are selected in a branch, and then in the later ones.
+pub spec fn selected_from<n>(branch: Branch<n>, later: [Branch<n>], shape: any Shape<n>) -> [Int] {
+  selected(branch, shape) + selected_in(later, shape)
 }
 
 // The numbers that are selected in some branches, with the last one's first.
 spec fn selected_in<n>(branches: [Branch<n>], shape: any Shape<n>) -> [Int] {
   top = branches.last() else return []
   selected(top, shape) + selected_in(branches[..branches.size - 1], shape)
+}
+
+// How many nodes a branch and the later ones have.
+pub spec fn nodes_from<n>(branch: Branch<n>, later: [Branch<n>]) -> Int {
+  nodes_in(branch.node) + later.sum(other => nodes_in(other.node))
+}
+
+// Whether a branch and the later ones are all inside the root.
+pub spec fn are_inside<n>(branch: Branch<n>, later: [Branch<n>], root: Node<n>) -> Bool {
+  is_inside(branch.node, root) and every other in later { is_inside(other.node, root) }
+}
+
+// Whether each of a node's points is one of the root's, at the same position.
+spec fn is_inside<n>(node: Node<n>, root: Node<n>) -> Bool {
+  root.first <= node.first and node.end() <= root.end() and every number in node.first..node.end() {
+    node.position_of(number) == root.position_of(number)
+  }
 }

@@ -17,14 +17,14 @@ pub spec fn is_selected<n>(
 
 // The numbers of a branch's points that are in the shape and haven't been removed, in order.
 pub spec fn selected<n>(branch: Branch<n>, shape: any Shape<n>) -> [Int] {
-  range_list(branch.node.first, branch.node.end())
-    .filter(number => is_selected(branch.node, branch.removed, shape, number))
+  Branch { node, removed } = branch
+  range_list(node.first, node.end()).filter(number => is_selected(node, removed, shape, number))
 }
 
 // How many of those are below `end`.
 pub spec fn selected_below<n>(branch: Branch<n>, shape: any Shape<n>, end: Int) -> Int {
-  range_list(branch.node.first, end)
-    .count(number => is_selected(branch.node, branch.removed, shape, number))
+  Branch { node, removed } = branch
+  range_list(node.first, end).count(number => is_selected(node, removed, shape, number))
 }
 
 pub proof fn none_selected_if_apart<n>(branch: Branch<n>, shape: any Shape<n>) {

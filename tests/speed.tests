@@ -66,6 +66,14 @@ test "no query goes through a run of removed points" (seed: Int, bits: SideBits,
   query_across_a_run<3>(seed, bits, chosen)
 }
 
+test "a box that misses a grid of one crowded cell doesn't go through its points" {
+  points = Scatter.new(1, model.box_of([3, 3]), trillion)
+  beside = model.box_of([4, 3])
+  expect quickly(() => points.count(beside)) == 0
+  expect quickly(() => points.nth(beside, 0)) is none
+  expect quickly(() => points.points(beside).count()) == 0
+}
+
 test "a wrapping box that goes all the way round has no edge to search" {
   points = Scatter.new(1, Bounds { low: [0; 3], high: [1_000_000; 3] }, trillion)
   all = each(
