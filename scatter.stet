@@ -11,6 +11,7 @@ import ./src/listing
 import ./src/nearest
 import ./src/node { Node }
 import ./src/outward
+import ./src/ranking
 import ./src/regions { bad_quotient, may_hold, plant }
 import ./src/removals
 import ./src/scan
@@ -391,7 +392,7 @@ pub spec fn Scatter.numbers_within(self, scan: Scan<n>, first: Int) -> [Int] {
 
 // Whether one point is nearer to the target than another, or is as near and has a lower number.
 pub spec fn Scatter.is_nearer(self, target: [Int; n], one: Int, other: Int) -> Bool {
-  nearest.precedes(@root, target, one, other)
+  ranking.precedes(@root, target, one, other)
 }
 
 // Whether two scatters differ only in what has been removed.

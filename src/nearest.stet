@@ -8,21 +8,15 @@
 import ./branch { Branch }
 import ./distance { Distance }
 import ./node { Halves, Node, Point, nodes_in }
+import ./ranking { Rank, is_kept, precedes, rank_in }
 import ./removals
 import ./selection
-
-// Points are ranked by distance, and then by number.
-pub data Rank { distance: Distance, number: Int }
-
-pub Rank is Ordered
-
-data Candidate<n> { rank: Rank, position: [Int; n] }
+import ./shortlist { Candidate, Shortlist, candidate_of }
 
 // A branch that's still to be searched. None of its points is nearer to the target than `least`.
 type Lead<n> { branch: Branch<n>, least: Distance }
 
-// The heap has the best points so far, with the worst of them on top.
-type Search<n> { target: [Int; n], limit: Int, best: Heap<Candidate<n>> }
+type Search<n> { target: [Int; n], best: Shortlist<n> }
 
 pub fn find<n>(root: Branch<n>, target: [Int; n], limit: Int) -> List<Point<n>> {
   require limit >= 0
@@ -49,31 +43,32 @@ pub fn find<n>(root: Branch<n>, target: [Int; n], limit: Int) -> List<Point<n>> 
 
   if limit == 0 { return [] }
 
-  var search = Search { target, limit, best: Heap() }
+  var search = Search { target, best: Shortlist<n>.new(limit) }
   search.visit(root)
   prove every number in node.first..node.end() {
-    removed.has(number) or search.has_settled(rank_of(node, target, number))
+    removed.has(number) or search.best.has_settled(rank_in(node, target, number))
   } by {
-    prove removed.has(number) or candidate_of(node, target, number).is_from(node, removed, target)
+    prove removed.has(number) or candidate_of(node, target, number).is_from(root, target)
   }
 
-  ranked = search.best.unordered().sorted_by(candidate => candidate.rank)
-  prove every candidate in ranked { candidate.is_from(node, removed, target) }
+  ranked = search.best.best_first()
+  prove every candidate in ranked { candidate.is_from(root, target) }
 
   ranked.map(candidate => Point { number: candidate.rank.number, position: candidate.position })
 }
 
 fn Search.visit(edit self, root: Branch<n>) {
-  spec is_ready = (old self).is_valid() and (old self).best.size == 0
+  spec is_ready = (old self).best.is_valid() and (old self).best.items().size == 0
 
-  claim if is_ready { @continues(old self) }
+  claim @target == old @target
+  claim if is_ready { @best.continues(old @best) }
   claim if is_ready {
-    every candidate in @best.items() { candidate.is_from(root.node, root.removed, @target) }
+    every candidate in @best.items() { candidate.is_from(root, @target) }
   }
 
   claim if is_ready {
     every candidate: Candidate<n> {
-      if candidate.is_from(root.node, root.removed, @target) { @has_settled(candidate.rank) }
+      if candidate.is_from(root, @target) { @best.has_settled(candidate.rank) }
     }
   }
 
@@ -85,16 +80,16 @@ fn Search.visit(edit self, root: Branch<n>) {
   loop {
     invariant @target == old @target
     invariant are_measured(passed, @target) and are_measured(waiting.items(), @target)
-    invariant if is_ready { @continues(old self) }
+    invariant if is_ready { @best.continues(old @best) }
     invariant if is_ready {
-      every candidate in @best.items() { candidate.is_from(root.node, root.removed, @target) }
+      every candidate in @best.items() { candidate.is_from(root, @target) }
     }
 
     invariant if is_ready {
       every candidate: Candidate<n> {
         @accounts_for(
           candidate,
-          candidate.is_from(root.node, root.removed, @target),
+          candidate.is_from(root, @target),
           times_in(passed, candidate, @target) + times_in(waiting.items(), candidate, @target),
         )
       }
@@ -111,7 +106,7 @@ fn Search.visit(edit self, root: Branch<n>) {
       every candidate: Candidate<n> {
         @accounts_for(
           candidate,
-          candidate.is_from(root.node, root.removed, @target),
+          candidate.is_from(root, @target),
           times_in(passed, candidate, @target)
             + times_in(waiting.items(), candidate, @target)
             + Int(lead.has(candidate, @target)),
@@ -151,7 +146,7 @@ fn Search.descend(edit self, take start: Lead<n>, edit passed: List<Lead<n>>) {
   spec is_ready = (old self).is_ready_for(old start)
 
   claim @target == old @target
-  claim if is_ready { @continues(old self) }
+  claim if is_ready { @best.continues(old @best) }
   claim if is_ready {
     every candidate in @best.items() {
       (old self).best.items().has(candidate)
@@ -165,7 +160,7 @@ fn Search.descend(edit self, take start: Lead<n>, edit passed: List<Lead<n>>) {
     every candidate: Candidate<n> {
       added = times_in(passed, candidate, @target) - times_in(old passed, candidate, @target)
       added == Int((old start).has(candidate, @target))
-        or (added == 0 and @has_settled(candidate.rank))
+        or (added == 0 and @best.has_settled(candidate.rank))
     }
   }
 
@@ -212,7 +207,7 @@ inline fn Lead.split(take self, take halves: Halves<n>, target: [Int; n]) -> (Le
 }
 
 fn least_distance<n>(node: Node<n>, target: [Int; n]) -> Distance {
-  claim every number in node.first..node.end() { result <= rank_of(node, target, number).distance }
+  claim every number in node.first..node.end() { result <= rank_in(node, target, number).distance }
 
   if node.count == 0 { Distance { high: 0, low: 0 } } else { distance.to_box(node.bounds, target) }
 }
@@ -226,7 +221,7 @@ fn is_sooner<n>(one: Lead<n>, other: Lead<n>) -> Bool { one.earliest() < other.e
 fn Search.wants_any(self, lead: Lead<n>) -> Bool {
   claim if @is_ready_for(lead) and not result {
     every candidate: Candidate<n> {
-      if lead.has(candidate, @target) { @has_settled(candidate.rank) }
+      if lead.has(candidate, @target) { @best.has_settled(candidate.rank) }
     }
   }
 
@@ -235,14 +230,14 @@ fn Search.wants_any(self, lead: Lead<n>) -> Bool {
     return false
   }
 
-  @wants(lead.earliest())
+  @best.wants(lead.earliest())
 }
 
 fn Search.offer_leaf(edit self, leaf: Lead<n>) {
   spec is_ready = (old self).is_ready_for(leaf) and leaf.branch.node.halves() is none
 
   claim @target == old @target
-  claim if is_ready { @continues(old self) }
+  claim if is_ready { @best.continues(old @best) }
   claim if is_ready {
     every candidate in @best.items() {
       (old self).best.items().has(candidate) or leaf.has(candidate, @target)
@@ -251,34 +246,34 @@ fn Search.offer_leaf(edit self, leaf: Lead<n>) {
 
   claim if is_ready {
     every candidate: Candidate<n> {
-      if leaf.has(candidate, @target) { @has_settled(candidate.rank) }
+      if leaf.has(candidate, @target) { @best.has_settled(candidate.rank) }
     }
   }
 
   Branch { node, removed } = leaf.branch
   var number = removals.next_kept(removed, node.first)
   while number < node.end() {
-    invariant node.first <= number and not removed.has(number)
-    invariant if is_ready { @continues(old self) }
+    invariant @target == old @target and node.first <= number and not removed.has(number)
+    invariant if is_ready { @best.continues(old @best) }
     invariant if is_ready {
       every candidate in @best.items() {
         (old self).best.items().has(candidate)
-          or (candidate.is_from(node, removed, @target) and candidate.rank.number < number)
+          or (candidate.is_from(leaf.branch, @target) and candidate.rank.number < number)
       }
     }
 
     invariant if is_ready {
       every done in node.first..number {
-        removed.has(done) or @has_settled(rank_of(node, @target, done))
+        removed.has(done) or @best.has_settled(rank_in(node, @target, done))
       }
     }
 
     decreases node.end() - number
 
     // A single cell may hold too many points to step through, but they all tie.
-    if not @wants(Rank { distance: leaf.least, number }) { break }
+    if not @best.wants(Rank { distance: leaf.least, number }) { break }
     position = node.point(number).position
-    @offer(Candidate {
+    @best.offer(Candidate {
       rank: Rank { distance: distance.between(position, @target), number },
       position,
     })
@@ -287,106 +282,10 @@ fn Search.offer_leaf(edit self, leaf: Lead<n>) {
   }
 }
 
-// Whether a point of this rank would be among the best so far.
-fn Search.wants(self, rank: Rank) -> Bool {
-  claim if @is_valid() and not result {
-    @best.size == @limit and every candidate in @best.items() { candidate.rank <= rank }
-  }
-
-  @best.size < @limit or (@best.peek() is some(worst) and rank < worst.rank)
-}
-
-fn Search.offer(edit self, candidate: Candidate<n>) {
-  spec is_ready = (old self).is_valid()
-    and every other in (old self).best.items() { other.rank.number != candidate.rank.number }
-
-  claim if is_ready { @continues(old self) and @has_settled(candidate.rank) }
-  claim every other in @best.items() { other == candidate or (old self).best.items().has(other) }
-
-  if not @wants(candidate.rank) { return }
-  spec before = @best.items()
-  if @best.size == @limit {
-    @best.pop(is_worse)
-    prove if is_ready {
-      every other in @best.items() { before.has(other) and other.rank < before[0].rank }
-    }
-  }
-
-  spec kept = @best.items()
-  prove if is_ready { are_distinct(kept + [candidate]) }
-  @best.push(candidate, is_worse)
-  prove if is_ready {
-    are_distinct(@best.items()) and is_heap(@best.items(), is_worse)
-  }
-
-  prove every other in kept { @best.items().has(other) }
-  prove @best.items().has(candidate)
-  prove every other in @best.items() { other == candidate or kept.has(other) }
-}
-
-fn is_worse<n>(one: Candidate<n>, other: Candidate<n>) -> Bool { other.rank < one.rank }
-
 // The claims are written in terms of these definitions, which are never compiled.
 
-// Whether one point is nearer to the target than another, or is as near and has a lower number.
-pub spec fn precedes<n>(node: Node<n>, target: [Int; n], one: Int, other: Int) -> Bool {
-  near = distance.squared(node.position_of(one), target, n)
-  far = distance.squared(node.position_of(other), target, n)
-  near < far or (near == far and one < other)
-}
-
-pub spec fn is_kept<n>(node: Node<n>, removed: [Int], number: Int) -> Bool {
-  node.first <= number < node.end() and not removed.has(number)
-}
-
-spec fn rank_of<n>(node: Node<n>, target: [Int; n], number: Int) -> Rank {
-  require node.first <= number < node.end()
-
-  Rank { distance: distance.between(node.position_of(number), target), number }
-}
-
-spec fn candidate_of<n>(node: Node<n>, target: [Int; n], number: Int) -> Candidate<n> {
-  require node.first <= number < node.end()
-
-  Candidate { rank: rank_of(node, target, number), position: node.position_of(number) }
-}
-
-spec fn Candidate.is_from(self, node: Node<n>, removed: [Int], target: [Int; n]) -> Bool {
-  is_kept(node, removed, @rank.number)
-    and @position == node.position_of(@rank.number)
-    and @rank == rank_of(node, target, @rank.number)
-}
-
-spec fn are_distinct<n>(candidates: [Candidate<n>]) -> Bool {
-  every later in 0..candidates.size {
-    every earlier in 0..later {
-      candidates[earlier].rank.number != candidates[later].rank.number
-    }
-  }
-}
-
-spec fn Search.is_valid(self) -> Bool {
-  @limit > 0
-    and @best.size <= @limit
-    and is_heap(@best.items(), is_worse)
-    and are_distinct(@best.items())
-}
-
-// Whether a point of this rank is among the best, or has been beaten by enough others.
-spec fn Search.has_settled(self, rank: Rank) -> Bool {
-  (any candidate in @best.items() { candidate.rank == rank })
-    or (@best.size == @limit and every candidate in @best.items() { candidate.rank < rank })
-}
-
-// Whether this is a later state of the same search, in which what was settled still is.
-spec fn Search.continues(self, earlier: Search<n>) -> Bool {
-  @is_valid() and @target == earlier.target and @limit == earlier.limit and every rank: Rank {
-    if earlier.has_settled(rank) { @has_settled(rank) }
-  }
-}
-
 spec fn Lead.has(self, candidate: Candidate<n>, target: [Int; n]) -> Bool {
-  candidate.is_from(@branch.node, @branch.removed, target)
+  candidate.is_from(@branch, target)
 }
 
 // How many of the leads have this candidate.
@@ -396,7 +295,7 @@ spec fn times_in<n>(leads: [Lead<n>], candidate: Candidate<n>, target: [Int; n])
 
 // Whether a lead's distance is from this search's target, and none of its points has been offered.
 spec fn Search.is_ready_for(self, lead: Lead<n>) -> Bool {
-  @is_valid()
+  @best.is_valid()
     and lead.least == least_distance(lead.branch.node, @target)
     and every best in @best.items() {
       not is_kept(lead.branch.node, lead.branch.removed, best.rank.number)
@@ -406,7 +305,7 @@ spec fn Search.is_ready_for(self, lead: Lead<n>) -> Bool {
 // Whether a point that's left is settled or is to come just once, and any other isn't to come.
 spec fn Search.accounts_for(self, candidate: Candidate<n>, is_left: Bool, to_come: Int) -> Bool {
   if to_come == 0 {
-    not is_left or @has_settled(candidate.rank)
+    not is_left or @best.has_settled(candidate.rank)
   } else {
     to_come == 1 and is_left and not @best.items().has(candidate)
   }

@@ -3,8 +3,8 @@
 
 import ./branch { Branch }
 import ./distance { Distance }
-import ./nearest { Rank, is_kept }
 import ./node { Node, Point, nodes_in }
+import ./ranking { Rank, is_kept, precedes }
 import ./removals
 
 // Those of a node's points that rank no earlier than `from`. It doesn't hold a `Branch`, since
@@ -32,7 +32,7 @@ pub fn start<n>(take root: Branch<n>, target: [Int; n], after: Int?) -> Outward<
       is_left(whole.node, whole.removed, point)
         and if after is some(number) {
           whole.node.first <= number < whole.node.end()
-            and nearest.precedes(whole.node, target, number, point.number)
+            and precedes(whole.node, target, number, point.number)
         }
     )
   }
