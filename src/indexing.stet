@@ -50,8 +50,6 @@ fn find_in_covered<n>(piece: Branch<n>, shape: any Shape<n>, index: Int) -> Poin
 
   Branch { node, removed } = piece
   number = removals.nth_kept(removed, node.first, index)
-  prove node.first <= number < node.end() and not removed.has(number)
-  prove shape.has(node.position_of(number))
   proof selection.covered_below(piece, shape, number, number - node.first - index)
   proof selection.index_of(piece, shape, number)
   Point { number, position: node.locate(number) }

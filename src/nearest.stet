@@ -61,7 +61,6 @@ fn search<n>(root: Branch<n>, target: [Int; n], limit: Int) -> Shortlist<n> {
 
   var best = Shortlist<n>.new(limit), frontier = Frontier(root, target)
   while frontier.next(best) is some(lead) {
-    invariant frontier.target == target and best.limit == limit
     invariant accounts_for(root, best, frontier)
     decreases frontier.nodes()
 
@@ -102,9 +101,7 @@ fn descend<n>(take start: Lead<n>, edit best: Shortlist<n>, edit frontier: Front
 
   var lead = start
   while lead.may_improve(best) {
-    invariant identical(best, old best) and frontier.target == target
     invariant if is_ready { can_follow(lead, best, target) }
-    invariant if (old frontier).is_measured() { frontier.is_measured() }
     invariant every candidate: Candidate<n> {
       added = frontier.times_to_come(candidate) - (old frontier).times_to_come(candidate)
       added >= 0

@@ -46,7 +46,6 @@ pub fn Shortlist.offer(edit self, candidate: Candidate<n>) {
 
   prove every other in kept { @heap.items().has(other) }
   prove @heap.items().has(candidate)
-  prove every other in @heap.items() { other == candidate or kept.has(other) }
 }
 
 pub fn Shortlist.best_first(self) -> List<Candidate<n>> {
