@@ -18,7 +18,8 @@ pub fn Branch.new(take node: Node<n>, removed: [Int]) -> Branch<n> {
 // Returns how many of its points haven't been removed.
 pub inline fn Branch.remaining(self) -> Int { @node.count - @removed.size }
 
-// Narrows the branch to its node's lower half, and returns the branch for the upper one.
+// Narrows the branch to its node's lower half, and returns the branch for the upper one. It
+// works in place so that counting has the speed of `Node.become`.
 pub inline fn Branch.split_off(edit self, take halves: Halves<n>) -> Branch<n> {
   require halves.lower.first == @node.first, halves.upper.first == halves.lower.end()
   require halves.upper.end() == @node.end()

@@ -163,7 +163,8 @@ pub inline fn Node.coordinate(self, number: Int, axis: Int) -> Int {
 }
 
 // Assigns another node to this one, a field at a time. A plain assignment copies wide blocks, which
-// stalls the processor if the fields have only just been written, and slows a count by a quarter.
+// stalls the processor if the fields have only just been written. That slows a count by anything
+// from a few percent to a quarter, depending on the code around it.
 pub inline fn Node.become(edit self, other: Node<n>) {
   claim identical(self, other)
 
