@@ -1,54 +1,68 @@
 # scatter
-Defines an exact number of random points on an enormous grid, and counts, lists or indexes those in any box or range without generating the rest. A trillion stars take no more memory than ten.
+This package scatters an exact number of random points over an enormous grid, without storing them. It works out only the points that you ask about, so a trillion take no more memory than ten, and the same seed always gives the same points. Use it for the stars of a game, or for the timestamps of a database test.
 
-Add it to a Stet project with `stet add PATH/TO/THIS/FOLDER vast/scatter`.
+Add it to a Stet project with `stet add PATH/TO/THIS/FOLDER vast/scatter`. This program defines a trillion stars from the seed 42, and then counts and lists those in one box.
 
 ```stet
-import vast/scatter { Bounds, Region, Scan, Scatter }
+import vast/scatter { Bounds, Scatter }
 
 fn main() {
-  galaxy = Bounds { low: [-1_000_000_000, -1_000_000_000], high: [1_000_000_000, 1_000_000_000] }
-  core = Bounds { low: [-1_000_000, -1_000_000], high: [1_000_000, 1_000_000] }
-  var stars = Scatter.new(42, galaxy, 1_000_000_000_000, [Region { bounds: core, density: 50 }])
-  Console.print("{stars.count(core)} stars are in the core")
+  galaxy = Bounds { low: [-1_000_000_000; 3], high: [1_000_000_000; 3] }
+  stars = Scatter.new(42, galaxy, 1_000_000_000_000)
 
-  for star in stars.points(Bounds { low: [0, 0], high: [500, 500] }) {
-    Console.print("star {star.number} is at {star.position}")
+  sector = Bounds { low: [0, 0, 0], high: [300_000, 300_000, 300_000] }
+  Console.print("The sector has {stars.count(sector)} stars.")
+  for star in stars.points(sector) {
+    Console.print("Star {star.number} is at {star.position}.")
   }
-
-  // This view lies across the east edge. With wrapping, the rest of it comes back in at the west.
-  view = Bounds { low: [999_990_000, 0], high: [1_000_010_000, 20_000] }
-  Console.print("{stars.count_wrapping(view)} stars are in view")
-
-  scanner = Scan { centre: [7, 7], radius: 35_000_000 }
-  Console.print("{stars.count_within(scanner)} stars are in range")
-
-  // Go outward until a star will do. Here one in a thousand has a habitable planet.
-  for star in stars.outward([7, 7]) {
-    if star.number % 1000 == 0 {
-      Console.print("the nearest habitable one is at {star.position}")
-      break
-    }
-  }
-
-  for star in stars.nearest([7, 7], 3) { _ = stars.remove(star.number) }
-  Console.print("{stars.remaining()} are left")
-
-  // On a line, numbers are in order of position, so this is the median of a billion timestamps.
-  year = Bounds { low: [1_798_761_600_000], high: [1_830_297_600_000] }
-  times = Scatter.new(7, year, 1_000_000_000)
-  if times.position(500_000_000) is some([ms]) { Console.print("{Moment.from_ms(ms)}") }
 }
 ```
 
-demo/main.stet draws and mines a galaxy. Build it with `stet build demo/main.stet -o tmp/demo`, and run `tmp/demo`.
+It prints:
+
+```text
+The sector has 5 stars.
+Star 875000061043 is at [202609, 125167, 81098].
+Star 875000061052 is at [57231, 246671, 177413].
+Star 875000061056 is at [256551, 261072, 288494].
+Star 875000061057 is at [255302, 55119, 437].
+Star 875000061059 is at [245001, 283457, 52822].
+```
+
+Regions make some places denser than others. You can also find the points nearest to a position, and remove any point by its number.
+
+```stet
+import vast/scatter { Bounds, Region, Scatter }
+
+fn main() {
+  world = Bounds { low: [0, 0], high: [10_000, 10_000] }
+  forest = Bounds { low: [0, 0], high: [1000, 1000] }
+  var trees = Scatter.new(7, world, 1_000_000, [Region { bounds: forest, density: 50 }])
+  Console.print("The forest has {trees.count(forest)} trees.")
+
+  for tree in trees.nearest([500, 500], 2) {
+    _ = trees.remove(tree.number)
+    Console.print("Felling the one at {tree.position} leaves {trees.count(forest)}.")
+  }
+}
+```
+
+It prints:
+
+```text
+The forest has 336130 trees.
+Felling the one at [500, 500] leaves 336129.
+Felling the one at [500, 499] leaves 336128.
+```
+
+For a longer example, demo/main.stet draws and mines a galaxy. Build it with `stet build demo/main.stet -o tmp/demo`, and run `tmp/demo`.
 
 ## Calls
-A grid has any number of axes, and its coordinates are Ints. A `Bounds` includes `low` and not `high`, and is empty if it's flat or inside out. A `Point` has a `number`, from 0 up to the total, and a `position`. Points fall independently, so two may share a cell.
+A grid has any number of axes, and its coordinates are Ints. A `Bounds` includes `low` and not `high`, and is empty if it's flat or inside out. A `Point` has a `number`, from 0 up to the total, and a `position`. Points fall independently, so two may share a cell. On a line, the numbers are in order of position, so `position(500_000_000)` is the median of a billion timestamps.
 
 | Call | What it does |
 |-|-|
-| `Scatter.new(seed, grid, total, regions, background)` | Defines the points. The last two are optional. It fails with `NoRoom` if there are points and no cell may hold one. |
+| `Scatter.new(seed, grid, total, regions, background)` | Defines the points. The last two are optional. It fails with `NoRoom` if there are points and no cell may hold one, so a total of 0 fits even an empty grid. |
 | `count(box)` | Counts the points in a box. |
 | `points(box, first)` | Goes through them in order of number, working each out as it's needed. To resume, pass the next number as `first`. |
 | `nth(box, index)` | Returns the one at an index of that listing. |
@@ -71,7 +85,7 @@ These are the calls on a `Bounds`. Each takes any box and any coordinates. Axes 
 | `width(axis)` | Returns `high` less `low` on that axis, as a `u64`, or 0 if that's negative. The other axes don't matter. |
 | `cut(axis, at)` | Returns two boxes: the cells whose coordinate on that axis is less than `at`, and then the rest. A part with no cells may be any empty box, so test it with `is_empty()`. |
 
-**A `Scan`** has the cells whose straight-line distance from its `centre` is at most its `radius`, and more than its `inner_radius` if you give one. So it's a circle or a ring on a plane, and a ball or a shell in space. `scan.has(position)` says whether a cell is in it. Distances are exact, and any centre and radii will do. A radius of 0 has just the centre's cell. A scan is empty if its radius is negative, or is no more than its inner radius. A negative inner radius leaves nothing out.
+**A `Scan`,** such as `Scan { centre: [7, 7], radius: 500 }`, has the cells whose straight-line distance from its `centre` is at most its `radius`, and more than its `inner_radius` if you give one. So it's a circle or a ring on a plane, and a ball or a shell in space. `scan.has(position)` says whether a cell is in it. Distances are exact, and any centre and radii will do. A radius of 0 has just the centre's cell. A scan is empty if its radius is negative, or is no more than its inner radius. A negative inner radius leaves nothing out.
 
 **To wrap a box,** pass it to one of the `_wrapping` calls. Whatever part of it is beyond an edge of the grid comes back in at the opposite edge, on every axis, however far away it is. On a grid from 0 to 100, coordinate 100 is 0 again, and -1 is 99. So to cross that edge, ask for 95 to 105, or -5 to 5. The box from 95 to 5 is inside out, and still empty. Points come in order of number, with their usual positions on the grid. Each comes once, even if the box is wider than the grid.
 
@@ -79,11 +93,11 @@ These are the calls on a `Bounds`. Each takes any box and any coordinates. Axes 
 
 **To remove the points in a box,** loop over `points(box).list()`, since a scatter can't change while a listing of it is in use. The same goes for a scan or a wrapping box.
 
-**To remove points as you go outward,** collect their numbers in one pass, and remove them afterwards.
+**To remove points as you go outward,** collect their numbers in one pass, and remove them afterwards. This mines the nearest 100,000 of the first example's stars, once `stars` is a `var`.
 
 ```stet
 var mined = List<Int>()
-for star in stars.outward([7, 7]) {
+for star in stars.outward([7, 7, 7]) {
   mined.push(star.number)
   if mined.size == 100_000 { break }
 }
@@ -91,52 +105,52 @@ for star in stars.outward([7, 7]) {
 for number in mined { _ = stars.remove(number) }
 ```
 
-Among a trillion points in space, that takes 0.5 s. Leaving the loop to remove each point, and resuming after its number, gives the same result but takes four or five minutes. Each resume searches the whole edge of the circle that you've reached.
-
-**To save a scatter,** keep the arguments of `new` and the list `removed`. To load it, call `new` and `remove` each of those numbers, in the list's own order. A million take 0.07 s that way, and about 70 s in scattered order. Changing any argument, even the total or one region, may move every point.
+**To save a scatter,** keep the arguments of `new` and the list `removed`. To load it, call `new` and `remove` each of those numbers, in the list's own order, which is much the fastest. Changing any argument, even the total or one region, may move every point.
 
 ## Speed
-Each box's points are divided between its halves by a binomial draw, which depends only on the seed and on which box it is. A query descends only where it looks. These times are from bench/main.stet, on one core, with a trillion points.
+Each box's points are divided between its halves by a binomial draw, which depends only on the seed and on which box it is. A query descends only where it looks. All the times in this section are from one run of bench/main.stet, on one core, with a trillion points.
 
 | | On a line | On a plane | In space |
 |-|-:|-:|-:|
 | A position, or `nth` on the whole grid | 2 µs | 2 µs | 2 µs |
-| The nearest point | 2 µs | 3 µs | 4 µs |
-| Listing a million points | 66 ms | 14 ms | 20 ms |
-| Counting a box of a thousand | 2 µs | 6 µs | 15 µs |
-| Counting a box of a billion | 3 µs | 6 ms | 0.1 s |
-| Counting a box of half of them | 4 µs | 0.13 s | 7 s |
+| Counting a box of a thousand | 3 µs | 8 µs | 17 µs |
+| Counting a box of a billion | 4 µs | 6 ms | 0.13 s |
+| Counting a box of half the points | 5 µs | 0.14 s | 8 s |
+| Listing a million points of a box | 64 ms | 17 ms | 20 ms |
+| Counting a wrapping box of a thousand | 4 µs | 11 µs | 27 µs |
+| Counting a wrapping box of a billion | 4 µs | 7 ms | 0.14 s |
+| Listing a million points of a wrapping box | 63 ms | 15 ms | 19 ms |
+| Counting a scan of a thousand | 4 µs | 15 µs | 42 µs |
+| Counting a scan of a billion | 7 µs | 13 ms | 0.4 s |
+| Listing a million points of a scan | 66 ms | 28 ms | 37 ms |
+| The nearest point | 3 µs | 3 µs | 4 µs |
+| The nearest thousand | 0.14 ms | 0.16 ms | 0.17 ms |
+| The first point going outward | 5 µs | 5 µs | 7 µs |
+| The first thousand going outward | 0.3 ms | 0.4 ms | 0.5 ms |
+| The first million going outward | 0.24 s | 0.37 s | 0.44 s |
+| Resuming outward after the first thousand | 10 µs | 30 µs | 0.1 ms |
+| Resuming outward after the first billion | 11 µs | 34 ms | 1.1 s |
 
-- An exact count has to look at the points along a box's edges, so a square costs about the square root of its count, and a cube the two-thirds power. The same goes for `nth`. So a box of 2^55 points takes 30 s on a plane, and is out of reach in space. An edge that's on or beyond the grid's costs nothing.
-- A thin box is all edge, so it's slow to count or list even if it's empty. A slab across the whole of space takes 3 s.
-- A listing searches its box's edges again each time that it starts. Taking the first point of a small box's listing and removing it, 100,000 times, takes 10 s on a plane and 39 s in space. So pass the next number as `first`, which takes 0.4 s.
-- `nearest` is fastest if the grid and the regions are roughly square. In space, it takes 25 µs on a grid that's a thousand times wider than it's deep, and 5 s on one that's a trillion times longer than it's wide.
-- Regions that are far away don't slow `nearest` down. From just outside one of four galaxies that are 10^18 apart, the nearest 1,000 take 0.2 ms, and going outward for them takes 0.5 ms.
-- `nearest` also has to look all around any hole that removals have left. Taking and removing the nearest 100,000 one at a time takes 6 s on a plane and 40 s in space. Asking for them all at once takes 0.05 s.
-- A removal takes 8 bytes, and time in proportion to the others. That's about 2 µs among 100,000, but a million in random order take over a minute in all.
-- `new` stores the pieces that the regions' edges cut the grid into. Ten thousand small regions take 0.1 s to set up, but regions that cross or nest make many more pieces, and can use up the memory. A thousand roads each way on a plane take 4 s and 1.3 GB, and fifteen nested regions on 12 axes take 15 s and 5 GB.
+Each `nth` call takes about as long as its count at most. The wrapping boxes lie across the grid's corner, and take about as long as asking about their 2, 4 or 8 pieces yourself. Regions that are far away don't slow `nearest` down: from just outside one of four galaxies that are 10^18 apart, the nearest thousand take 0.14 ms. Ten thousand small regions take 0.09 s to set up, and a removal takes about 3 µs among 100,000 others.
 
-These times are from the same benchmark on a machine that's about half as fast, so two rows are repeated for comparison.
+## Slow cases
+These calls give the right answer, but can take minutes or use up the memory, however small that answer is. The figures are for a trillion points unless they say otherwise. They were measured separately, on machines that differ in speed by about a factor of two, so take them as rough.
 
-| | On a line | On a plane | In space |
-|-|-:|-:|-:|
-| Counting a box of a billion | 7 µs | 11 ms | 0.25 s |
-| Counting a scan of a billion, or `nth_within` near its end | 10 µs | 25 ms | 0.8 s |
-| Counting a scan of a thousand | 5 µs | 29 µs | 92 µs |
-| Listing a million points of a scan | 0.11 s | 62 ms | 81 ms |
-| The nearest point | 5 µs | 6 µs | 8 µs |
-| The first point going outward | 8 µs | 9 µs | 12 µs |
-| The first thousand | 0.5 ms | 0.7 ms | 0.8 ms |
-| The first million | 0.4 s | 0.6 s | 0.8 s |
-| Resuming after the first thousand | 17 µs | 52 µs | 0.2 ms |
-| Resuming after the first billion | 19 µs | 51 ms | 1.6 s |
+**A large box or scan costs its edges.** An exact count has to look at the points along them, so a square costs about the square root of its count, and a cube the two-thirds power. The same goes for `nth`. A box of 2^55 points takes 30 s on a plane, and is out of reach in space. A scan of half a trillion takes 0.5 s on a plane and 54 s in space. Ask about smaller shapes where you can. An edge that's on or beyond the grid's costs nothing.
 
-- A scan costs its edges, as a box does, and a ring has two. So a thin shell is as slow as its ball. Counting a scan of half a trillion takes 0.5 s on a plane and 54 s in space.
-- Resuming looks along the edge of the circle that you've reached each time, so keep the iterator while you can.
-- `outward` keeps that edge in memory, unlike the other queries. In space, that's 30 MB after 50 million points, 200 MB after a billion, and 4 GB after 100 billion, where resuming takes 52 s.
-- Where `nearest` is slow, `outward` takes about three or four times as long, and also up to 300 MB for each second. On 16 axes, its first three points took 2 s and 650 MB. On 20, where `nearest` took 84 s, it used up 24 GB.
+**A thin box or ring is all edge,** so it's slow to count or list even if it's empty. A slab across the whole of space takes 3 s. A ring has two edges, so a thin shell is as slow as its ball. Ask about just the stretch that you need.
 
-**A target that's far from every point is slow,** since a great many points are then almost equally near. It's the distance from the points that matters, and not whether the target is on the grid, so it's just as slow from inside a huge grid whose points are all that far away. These times are for the first 1,000 of a trillion points, which fill the cube from -10^9 to 10^9.
+**Starting a listing again searches its edges again.** Taking the first point of a small box's listing and removing it, 100,000 times, takes 10 s on a plane and 39 s in space. Pass the next number as `first`, which takes 0.4 s.
+
+**Resuming outward searches the whole edge of the circle that you've reached.** In space, that takes 52 s after 100 billion points. Leaving the loop to remove each of 100,000 points, and resuming after its number, takes four or five minutes. Keep the iterator while you can, and remove the points afterwards, as "Calls" shows, which takes 0.5 s.
+
+**Going outward keeps that edge in memory,** unlike the other queries, and can use it all up. In space, it needs 30 MB after 50 million points, 200 MB after a billion, and 4 GB after 100 billion. If you don't need the points in order of distance, list a scan.
+
+**`nearest` has to look all around any hole that removals have left.** Taking and removing the nearest 100,000 one at a time takes 6 s on a plane and 40 s in space. Ask for them all at once, which takes 0.05 s.
+
+**A long, thin grid slows `nearest` down.** In space, it takes 25 µs on a grid that's a thousand times wider than it's deep, and 5 s on one that's a trillion times longer than it's wide. Keep the grid and the regions roughly square.
+
+**A target that's far from every point is slow,** since a great many points are then almost equally near. It's the distance from the points that matters, and not whether the target is on the grid, so it's just as slow from inside a huge grid whose points are all that far away. From far away, ask for `nearest`, which needs no more than 13 MB, and don't go outward. These times are for the first thousand points, among those that fill the cube from -10^9 to 10^9.
 
 | From | `nearest` | `outward` |
 |-|-:|-:|
@@ -144,18 +158,14 @@ These times are from the same benchmark on a machine that's about half as fast, 
 | `[10^15, 5, 5]` | 0.5 s | 2 s and 250 MB |
 | `[10^18, 5, 5]` | 5 to 9 s | 23 to 31 s and 3.1 GB |
 
-So ask for `nearest` from far away, where it needs no more than 13 MB.
+**Many axes slow down both `nearest` and `outward`.** Wherever `nearest` is slow, `outward` takes about three or four times as long, and also up to 300 MB for each second. On 16 axes, its first three points took 2 s and 650 MB. On 20, where `nearest` took 84 s, it used up 24 GB. Use `nearest` there, or fewer axes. Grids with thousands of axes aren't supported, since `new` can run out of stack.
 
-A wrapping box takes about as long as asking about its pieces yourself. These times are from one run of the benchmark, for a box across the grid's corner, with the time for its 2, 4 or 8 pieces in brackets.
+**Many removals in scattered order are slow.** Each takes 8 bytes, and time in proportion to the others, so a million take about 70 s in all. Remove them in ascending order where you can, which takes 0.07 s.
 
-| | On a line | On a plane | In space |
-|-|-:|-:|-:|
-| Counting a thousand | 6 µs (6) | 16 µs (19) | 41 µs (43) |
-| Counting a billion | 7 µs (5) | 11 ms (10) | 0.20 s (0.19) |
-| Listing a million | 85 ms (88) | 21 ms (29) | 28 ms (33) |
+**Regions that cross or nest can use up the memory.** `new` stores every piece that their edges cut the grid into, and has no limit on those. A thousand roads each way on a plane take 4 s and 1.3 GB, and fifteen nested regions on 12 axes take 15 s and 5 GB. Use fewer regions, or keep them small and apart.
 
 ## What's proved
-These are proved for grids with one, two and three axes. Where it says (proved.stet), that file has the law.
+The compiler proves these for every input, on grids with one, two and three axes. Where it says (proved.stet), that file has the law.
 
 **Placing the points**
 - `Scatter.new` fails with `NoRoom` exactly when there are points to place and no cell of the grid has a positive density.
@@ -187,18 +197,18 @@ Answers can't depend on the order of queries, since a query only reads the scatt
 
 **Where the proofs stop**
 - They say which cells a point may be in, and not which of those it gets. That the points are random, and stay put in later versions, is only tested.
-- Nothing is proved about how much time or memory a call takes, so a call can still be very slow, or run out of memory. "Speed" has examples.
+- Nothing is proved about how much time or memory a call takes, so a call can still be very slow, or run out of memory. "Slow cases" has examples.
 - No proof rules out running out of stack in `new`. Tests try 20,000 nested regions on a line, and a region on 1,000 axes. It does run out with one region on 1,100 axes, or about 750 in a development build, and with four nested ones on 1,000, or a thousand on 500.
 - `new` works out chances by dividing big integers, and Stet's `big` package makes no claim about that division. So each result's range is checked at run time, and `new` would panic if it were wrong.
 - A negative total, density or limit is the caller's mistake, as is an axis that the box doesn't have. Each panics if the compiler doesn't catch it.
 - The proofs assume the claims of Stet's standard library and of `big`. They take `Bounds.has` as the meaning of being in a box, and that call itself is only tested.
 
 ## What's only tested
-- That the points are random and follow the densities, including that the last of several overlapping regions wins. The draws are compared with the exact distribution, up to the largest total. Chances are worked out in 64-bit floats.
-- That a seed keeps giving the same points. tests/placement.tests pins points from thousands of scatters on 1, 2, 3 and 5 axes, and the tests in src/ pin the draws on both sides of each change of method. An edit that moves only very rare points could still get past them.
-- That `is_empty`, `has`, `overlaps` and `covers` give the right answers. They're compared with the cells of every pair of small boxes on a plane, except for whether a box covers an empty one.
-- That `nearest` keeps up with going outward, among galaxies of many shapes and with or without a background, and that it needs little memory from far away or on many axes.
-- That a query jumps over a run of removed numbers, and doesn't go through them.
-- That a wrapping box doesn't go through a crowded cell, and has no edge to search if it goes all the way round. How its time compares with that of its pieces is only measured, by the benchmark.
-- That a scan doesn't cost its contents or its hole, that going outward starts and resumes at once in a crowded cell, and that resuming doesn't go through the points that it has passed.
-- Grids with more than three axes, of which the tests try only a few.
+- The points are random and follow the densities, and the last of several overlapping regions wins. The tests compare the draws with the exact distribution, up to the largest total. Chances are worked out in 64-bit floats.
+- A seed keeps giving the same points. tests/placement.tests pins points from thousands of scatters on 1, 2, 3 and 5 axes, and the tests in src/ pin the draws on both sides of each change of method. An edit that moves only very rare points could still get past them.
+- A box's `is_empty`, `has`, `overlaps` and `covers` give the right answers. They're compared with the cells of every pair of small boxes on a plane. Whether a box covers an empty one is tried on just two examples.
+- `nearest` keeps up with going outward, among galaxies of many shapes and with or without a background. It needs little memory from far away or on many axes.
+- A query jumps over a run of removed numbers, and doesn't go through them.
+- A wrapping box doesn't go through a crowded cell, and has no edge to search if it goes all the way round. How its time compares with that of its pieces is only measured, by the benchmark.
+- A scan doesn't cost its contents or its hole. Going outward starts and resumes at once in a crowded cell, and resuming doesn't go through the points that it has passed.
+- The calls work on grids with more than three axes, of which the tests try only a few.
