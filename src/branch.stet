@@ -8,7 +8,6 @@ import ./removals
 pub type Branch<n> { pub readonly node: Node<n>, pub readonly removed: [Int] }
   claim removals.fit(@removed, @node.first, @node.end())
 
-// If this were inline, an importer's proofs would take several times as long.
 pub fn Branch.new(take node: Node<n>, removed: [Int]) -> Branch<n> {
   proved require removals.fit(removed, node.first, node.end())
 

@@ -17,14 +17,17 @@ pub spec fn is_selected<n>(
 
 // The numbers of a branch's points that are in the shape and haven't been removed, in order.
 pub spec fn selected<n>(branch: Branch<n>, shape: any Shape<n>) -> [Int] {
-  Branch { node, removed } = branch
-  range_list(node.first, node.end()).filter(number => is_selected(node, removed, shape, number))
+  selected_among(branch.node, branch.removed, shape, branch.node.end())
 }
 
 // How many of those are below `end`.
 pub spec fn selected_below<n>(branch: Branch<n>, shape: any Shape<n>, end: Int) -> Int {
-  Branch { node, removed } = branch
-  range_list(node.first, end).count(number => is_selected(node, removed, shape, number))
+  selected_among(branch.node, branch.removed, shape, end).size
+}
+
+// The selected numbers below `end`. With one filter for both of those, the proofs are much quicker.
+spec fn selected_among<n>(node: Node<n>, removed: [Int], shape: any Shape<n>, end: Int) -> [Int] {
+  range_list(node.first, end).filter(number => is_selected(node, removed, shape, number))
 }
 
 pub proof fn none_selected_if_apart<n>(branch: Branch<n>, shape: any Shape<n>) {
